@@ -48,6 +48,12 @@ pub fn Sway.after_tick(self, spring: Spring) -> Sway {
   Sway { ..turned, speed: scaled_down(turned.speed * spring.kept) }
 }
 
+pub fn Sway.smothered(self) -> Sway {
+  claim energy(result) <= energy(self)
+
+  Sway { ..self, speed: @speed * 95 / 100 }
+}
+
 fn Sway.turned(self, spring: Spring) -> Sway {
   claim energy(result) <= energy(self)
 
