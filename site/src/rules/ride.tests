@@ -1,0 +1,74 @@
+import ./passengers { Tally, tally }
+
+fn at_first_station() -> Ride {
+  var ride = Ride(:trifle)
+  while ride.phase != :calling { ride.tick() }
+  ride
+}
+
+// Squeezes every `gap` ticks until the doors close.
+fn tap_through_call(edit ride: Ride, gap: Int) {
+  while ride.phase == :calling {
+    if ride.phase_ticks % gap == 0 { ride.squeeze() }
+    ride.tick()
+  }
+}
+
+fn flung(ride: Ride) -> List<Text> {
+  ride.passengers.filter_map(it => it.exit.map(exit => "{it.party.name}: {exit.line.terminus}"))
+}
+
+test "left alone, the castle waits out every station and takes everybody to the depot" {
+  var ride = Ride(:trifle)
+  while ride.phase != :ended { ride.tick() }
+  expect tally(ride.passengers) == Tally { aboard: 41 }
+  expect ride.clock == 4 * (240 + 3000 + 190) + 240
+}
+
+test "tapping in time sends a tower's parties home, one on each swing, and ends the call early" {
+  var ride = at_first_station()
+  tap_through_call(edit ride, 106)
+  expect flung(ride)
+    == ["the cabin crew: Airport", "the newlyweds: Airport", "the hen party: Airport"]
+  expect tally(ride.passengers) == Tally { home: 10, aboard: 31 }
+
+  ticks = ride.passengers.filter_map(it => it.exit?.tick)
+  expect 90 < ticks[1] - ticks[0] < 110 and 90 < ticks[2] - ticks[1] < 110
+  expect ride.clock == ticks[2]
+}
+
+test "rushing the beat sends the brass band to the airport" {
+  var ride = at_first_station()
+  tap_through_call(edit ride, 88)
+  expect flung(ride)
+    == ["the brass band: Airport", "the majorettes: Airport", "the tango club: Airport"]
+  expect tally(ride.passengers) == Tally { astray: 11, aboard: 30 }
+}
+
+test "a party that misses its station stays on the roof for the next one on its line" {
+  var ride = at_first_station()
+  while ride.stop < 3 or ride.phase != :calling { ride.tick() }
+  expect ride.riding(:blueberry).size == 6
+  expect ride.riding(:blueberry)[0].party.name == "the cabin crew"
+  tap_through_call(edit ride, 106)
+  expect tally(ride.passengers) == Tally { home: 20, aboard: 21 }
+}
+
+test "at an interchange, a party that wants neither line takes the first" {
+  interchange = Station { name: "Twin Scoops", lines: [:blueberry, :grape] }
+  expect line_caught(interchange, :lemon) == :blueberry
+  expect line_caught(interchange, :grape) == :grape
+}
+
+test "squeezing on the stairs makes no difference at the station" (gaps: List<u8>) {
+  var ride = Ride(:trifle)
+  for gap in gaps {
+    if ride.phase == :flopping { ride.squeeze() }
+    for _ in 0..gap {
+      if ride.phase == :flopping { ride.tick() }
+    }
+  }
+
+  while ride.phase != :calling { ride.tick() }
+  expect ride == at_first_station()
+}
