@@ -13,7 +13,7 @@ pub table Staircase | title: Str           | seconds: Int | blurb: Str {
   sundae            | "Sundae Stairs"      | 22           | "A fourth tower, and a quicker beat"
   parfait           | "Parfait Parade"     | 26           | "Interchanges: two rhythms at once"
   bombe             | "Bombe Cascade"      | 20           | "Close rhythms on a brisk timetable"
-  midnight          | "The Midnight Mould" | 15           | "No time for one rhythm at a time"
+  midnight          | "The Midnight Mould" | 14           | "All interchanges, and no dawdling"
 }
 
 fn station(name: Str, lines: [Line]) -> Station { Station { name, lines } }
@@ -52,9 +52,9 @@ pub fn Staircase.stations(self) -> List<Station> {
     :midnight => [
       station("Lantern Junction", [:blueberry, :grape]),
       station("Saint Pancake", [:raspberry, :lemon]),
-      station("Confetti Common", [:blueberry, :mint]),
-      station("Last Orders", [:raspberry, :grape]),
-      station("Grand Wobble", [:lemon, :mint]),
+      station("Confetti Common", [:grape, :mint]),
+      station("Last Orders", [:lemon, :mint]),
+      station("Grand Wobble", [:raspberry, :blueberry]),
     ]
   }
 }

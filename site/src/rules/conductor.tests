@@ -1,0 +1,55 @@
+import random
+
+// Plays with every tap up to `error` ticks early or late.
+fn shaky_ride(staircase: Staircase, error: Int, seed: Int) -> Ride {
+  var ride = Ride(staircase), conductor = Conductor(), rng = random.new(seed)
+  while ride.phase != :ended {
+    if conductor.taps_now(ride, lateness: rng.between(-error, error)) { ride.squeeze() }
+    ride.tick()
+  }
+
+  ride
+}
+
+test "a hand that shakes by up to 60 ms still gets everybody home" {
+  ride = shaky_ride(Staircase.all[each(0..5)], 6, each(0..10))
+  expect ride.passengers.all(it => it.fate() == :home)
+}
+
+test "tapping without looking sends riders astray, and gets fewer than half of them home" {
+  staircase = Staircase.all[each(0..5)]
+  var home = 0, astray = 0, total = 0, rng = random.new(1)
+  for _ in 0..5 {
+    var ride = Ride(staircase)
+    while ride.phase != :ended {
+      ride.squeeze()
+      for _ in 0..rng.between(30, 130) { ride.tick() }
+    }
+
+    counted = tally(ride.passengers)
+    home += counted.home
+    astray += counted.astray
+    total += counted.total()
+  }
+
+  expect home < total / 2 and astray > total / 20
+}
+
+test "on the last staircase, taking one tower at a time leaves riders behind" {
+  starts_with_taller = each(true, false)
+  var ride = Ride(:midnight)
+  while ride.phase != :ended {
+    before = ride.castle
+    ride.tick()
+    wanted = ride.wanted()
+    chosen = if starts_with_taller { wanted.first() } else { wanted.last() }
+    for i, tower in copy ride.castle.towers {
+      is_on_beat = tower.sway.has_passed(0, before.towers[i].sway)
+      if chosen == tower.line and is_on_beat and ride.phase_ticks >= watching_ticks {
+        ride.squeeze()
+      }
+    }
+  }
+
+  expect tally(ride.passengers).aboard > 0
+}
