@@ -54,7 +54,8 @@ pub fn Castle.tick(edit self) {
 pub fn Castle.smother(edit self) {
   claim is_no_wider(self, old self)
 
-  @towers = @towers.map(tower => Tower { ..tower, sway: tower.after_tick().sway.smothered() })
+  @tick()
+  @towers = @towers.map(tower => Tower { ..tower, sway: tower.sway.smothered() })
 }
 
 // A landing jolts every tower alike, so no station depends on how the last one went.

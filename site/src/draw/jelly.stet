@@ -1,0 +1,118 @@
+// Draws the castle. A tower's bend comes from its sway and from nothing else.
+import browser
+import math { pi }
+import ../rules/castle { Tower }
+import ../rules/lines { Line }
+import ../rules/sway { full_push }
+import ./brush {
+  Pen, disc, fill, ink, line_badge, outline, paper, placed, polyline, slab, stroke, tint,
+}
+import ./layout { Frame, Spine, body_height, spine, stalk_length }
+import ./point { Point, at }
+
+pub fn draw_castle(pen: Pen, frame: Frame) {
+  pose = frame.castle_pose()
+
+  // The castle looks pinched for as long as its next squeeze would be a weak one.
+  recovered = F64(frame.ride.castle.push()) / F64(full_push)
+  stretch = pose.stretch + 0.05 * (pi * recovered.sqrt()).sin()
+  placed(pen, pose.origin - at(0.0, 9.0), pose.angle, 1.0, () => {
+    pen.scale(1.0 - 0.7 * pose.stretch, 1.0 + stretch)
+    for tower in frame.ride.castle.towers { draw_tower(pen, frame, tower) }
+    pen.scale(1.0 - 1.6 * (stretch - pose.stretch), 1.0)
+    draw_body(pen)
+    draw_face(pen, is_squeezed: recovered < 0.8 or frame.seconds().floor_mod(3.7) > 3.58)
+  })
+}
+
+fn draw_tower(pen: Pen, frame: Frame, tower: Tower) {
+  curve = spine(frame.ride, tower.line, frame.tilt(tower))
+  draw_wall(pen, tower.line, curve)
+  placed(pen, curve.point(1.0), curve.bend, 1.0, () => draw_roof(pen, tower.line))
+  line_badge(pen, tower.line, curve.lollipop(), 13.0)
+}
+
+// One side of a tower, with the ribs that its mould left. `side` is -1 for the left and 1 for the
+// right.
+fn wall(curve: Spine, side: F64) -> List<Point> {
+  ribs = (curve.height / 42.0).round()
+  List.filled_by(37, i => {
+    share = F64(i) / 36.0
+    curve.point(
+      share * 1.1 - 0.1,
+      aside: side * (37.0 - 6.0 * share + 5.0 * (pi * ribs * share).sin().abs()),
+    )
+  })
+}
+
+fn draw_wall(pen: Pen, line: Line, curve: Spine) {
+  (left, right) = (curve.point(0.5, aside: -45.0), curve.point(0.5, aside: 45.0))
+  sheen = pen.create_linear_gradient(left.x, left.y, right.x, right.y)
+  sheen.add_color_stop(0, tint(line, lightness: 68.0, opacity: 0.95))
+  sheen.add_color_stop(0.5, tint(line, lightness: 52.0, opacity: 0.85))
+  sheen.add_color_stop(1, tint(line, lightness: 42.0, opacity: 0.95))
+  outline(pen, wall(curve, -1.0) + wall(curve, 1.0).reversed())
+  pen.fill_style = sheen
+  pen.fill()
+  stroke(pen, 2.5, tint(line, lightness: 78.0))
+  polyline(
+    pen,
+    List.filled_by(8, i => curve.point(0.2 + 0.09 * F64(i), aside: -27.0)),
+    5.0,
+    "#fff7",
+  )
+}
+
+fn draw_roof(pen: Pen, line: Line) {
+  polyline(pen, [at(0.0, 0.0), at(0.0, -stalk_length)], 3.0, paper)
+  icing = tint(line, lightness: 76.0)
+  for i in 0..4 {
+    slab(pen, at(23.0 * F64(i) - 34.5, -3.0), at(15.0, 14.0), 5.0, icing)
+  }
+
+  slab(pen, at(0.0, 4.0), at(84.0, 14.0), 7.0, icing)
+}
+
+// The body is a fluted mould. Its lobes are drawn from the outside in, so the middle is in front.
+fn draw_body(pen: Pen) {
+  glow = pen.create_linear_gradient(0, -body_height, 0, 0)
+  glow.add_color_stop(0, "#ffb061")
+  glow.add_color_stop(1, "#f5562e")
+  for x in [-205.0, 205.0, -145.0, 145.0, -82.0, 82.0, 0.0] {
+    width = if x == 0.0 { 136.0 } else { 84.0 }
+    pen.begin_path()
+    pen.round_rect(x - width / 2.0, -body_height - 12.0, width, body_height + 12.0, [
+      36, 36, 16, 16,
+    ])
+    pen.fill_style = glow
+    pen.fill()
+    stroke(pen, 2.5, "#ffd0a0aa")
+    shine = at(x + (if x > 0.0 { 25.0 } else { 15.0 - width / 2.0 }), -84.0)
+    polyline(pen, [shine, shine + at(0.0, 26.0)], 6.0, "#fff7")
+    disc(pen, shine + at(0.0, 39.0), 3.0, "#fff7")
+  }
+}
+
+fn draw_face(pen: Pen, is_squeezed: Bool = false) {
+  for side in [-1.0, 1.0] {
+    eye = at(27.0 * side, -72.0)
+    disc(pen, at(45.0 * side, -48.0), 10.0, "#ff3d6e77")
+    if is_squeezed {
+      polyline(
+        pen,
+        [eye + at(9.0 * side, -8.0), eye - at(8.0 * side, 0.0), eye + at(9.0 * side, 8.0)],
+        5.0,
+        ink,
+      )
+    } else {
+      disc(pen, eye, 14.0, "white")
+      disc(pen, eye + at(4.0, 1.0), 8.0, ink)
+      disc(pen, eye + at(6.0, -2.0), 2.5, "white")
+    }
+  }
+
+  pen.begin_path()
+  pen.arc(0, -44, 20, 0, pi)
+  fill(pen, ink)
+  slab(pen, at(0.0, -30.0), at(20.0, 10.0), 5.0, "#ff7d9c")
+}
