@@ -3,8 +3,9 @@ import math { pi, tau }
 import ../rules/castle { Tower }
 import ../rules/lines { Line }
 import ../rules/ride { Ride, flop_ticks }
+import ../rules/staircases { Station }
 import ../rules/sway { ticks_per_second }
-import ./point { Point, at, eased }
+import ./point { Point, at, eased, upward }
 
 // A ride as one frame sees it. Frames fall between ticks, and `spare` is the part of a tick by
 // which this one is late, so that movement looks smooth at any frame rate.
@@ -38,6 +39,15 @@ pub fn flight(stop: Int) -> List<Point> {
   List.filled_by(2 * steps_per_flight, i => {
     landing(stop) + at(landing_end + step.x * F64(i / 2), step.y * F64((i + 1) / 2))
   })
+}
+
+// A connecting line's way from the platform to its terminus, from the landing's origin.
+pub fn branch(station: Station, line: Line) -> List<Point> {
+  if station.lines.last() == line {
+    [at(452.0, 0.0), at(452.0, -90.0), at(500.0, -138.0), at(500.0, -205.0)]
+  } else {
+    [at(414.0, 0.0), at(414.0, -225.0), at(376.0, -263.0), at(376.0, -335.0)]
+  }
 }
 
 pub fn Frame.camera(self) -> Point {
@@ -112,5 +122,3 @@ pub fn Spine.point(self, share: F64, aside: F64 = 0.0) -> Point {
 }
 
 pub fn Spine.lollipop(self) -> Point { @point(1.0) + upward(@bend) * stalk_length }
-
-fn upward(angle: F64) -> Point { at(angle.sin(), -angle.cos()) }

@@ -5,6 +5,9 @@ pub Point is vector
 
 pub fn at(x: F64, y: F64) -> Point { Point { x, y } }
 
+// One step straight up, turned clockwise by an angle.
+pub fn upward(angle: F64) -> Point { at(angle.sin(), -angle.cos()) }
+
 pub fn Point.toward(self, other: Point, progress: F64) -> Point { self + (other - self) * progress }
 
 pub fn Point.distance(self, other: Point) -> F64 { (other.x - @x).hypot(other.y - @y) }

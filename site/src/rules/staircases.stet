@@ -4,6 +4,9 @@ import ./parties { Party, parties_for }
 
 const parties_per_call = 3
 
+// The castle spends the night here, with anyone who's still aboard.
+pub const depot = "Fridge"
+
 // Anyone who's flung off here and wants none of these lines is swept onto the first of them.
 pub data Station { name: Text, lines: List<Line> } where lines.size > 0
 
