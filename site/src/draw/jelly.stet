@@ -3,12 +3,15 @@ import browser
 import math { pi }
 import ../rules/castle { Tower }
 import ../rules/lines { Line }
+import ../rules/ride { Ride }
 import ../rules/sway { full_push }
 import ./brush {
   Pen, disc, fill, ink, line_badge, outline, paper, placed, polyline, slab, stroke, tint,
 }
-import ./layout { Frame, Spine, body_height, spine, stalk_length }
+import ./gauges { draw_gauges }
+import ./layout { Frame, Spine, body_height, spine }
 import ./point { Point, at }
+import ./riders { Mood, draw_party }
 
 pub fn draw_castle(pen: Pen, frame: Frame) {
   pose = frame.castle_pose()
@@ -18,6 +21,7 @@ pub fn draw_castle(pen: Pen, frame: Frame) {
   stretch = pose.stretch + 0.05 * (pi * recovered.sqrt()).sin()
   placed(pen, pose.origin - at(0.0, 9.0), pose.angle, 1.0, () => {
     pen.scale(1.0 - 0.7 * pose.stretch, 1.0 + stretch)
+    draw_gauges(pen, frame)
     for tower in frame.ride.castle.towers { draw_tower(pen, frame, tower) }
     pen.scale(1.0 - 1.6 * (stretch - pose.stretch), 1.0)
     draw_body(pen)
@@ -28,6 +32,8 @@ pub fn draw_castle(pen: Pen, frame: Frame) {
 fn draw_tower(pen: Pen, frame: Frame, tower: Tower) {
   curve = spine(frame.ride, tower.line, frame.tilt(tower))
   draw_wall(pen, tower.line, curve)
+  polyline(pen, [curve.point(1.0), curve.lollipop()], 3.0, paper)
+  draw_passengers(pen, frame, tower, curve)
   placed(pen, curve.point(1.0), curve.bend, 1.0, () => draw_roof(pen, tower.line))
   line_badge(pen, tower.line, curve.lollipop(), 13.0)
 }
@@ -63,11 +69,42 @@ fn draw_wall(pen: Pen, line: Line, curve: Spine) {
   )
 }
 
+// The next party to go stands on the roof, and the rest are set in the jelly like fruit.
+fn draw_passengers(pen: Pen, frame: Frame, tower: Tower, curve: Spine) {
+  riding = frame.ride.riding(tower.line)
+  storey = min(0.42, 0.86 / F64(max(riding.size - 1, 1)))
+  mood = mood_in(frame.ride, tower)
+  for i, passenger in riding {
+    (share, width) = if i == 0 {
+      (1.0 + 5.0 / curve.height, 96.0)
+    } else {
+      (1.0 - storey * F64(i), 64.0)
+    }
+
+    // Newcomers float down by balloon while the castle is on the stairs.
+    is_new = passenger.boards_at == frame.ride.stop
+    altitude = if is_new { 1200.0 * (1.0 - frame.flop_progress()).powi(3) } else { 0.0 }
+    placed(pen, curve.point(share) - at(0.0, altitude), curve.bend * share, 1.0, () => {
+      if altitude > 0.0 { draw_balloon(pen, tower.line) }
+      draw_party(pen, passenger.party, mood, width)
+    })
+  }
+}
+
+fn mood_in(ride: Ride, tower: Tower) -> Mood {
+  if tower.sway.swing() < 0.6 { return :calm }
+  if ride.wanted().has(tower.line) { :cheering } else { :aghast }
+}
+
+fn draw_balloon(pen: Pen, line: Line) {
+  polyline(pen, [at(0.0, -10.0), at(0.0, -50.0)], 1.5, paper)
+  slab(pen, at(0.0, -64.0), at(32.0, 38.0), 16.0, tint(line, lightness: 74.0))
+}
+
 fn draw_roof(pen: Pen, line: Line) {
-  polyline(pen, [at(0.0, 0.0), at(0.0, -stalk_length)], 3.0, paper)
   icing = tint(line, lightness: 76.0)
   for i in 0..4 {
-    slab(pen, at(23.0 * F64(i) - 34.5, -3.0), at(15.0, 14.0), 5.0, icing)
+    slab(pen, at(23.0 * F64(i) - 34.5, -2.0), at(15.0, 14.0), 5.0, icing)
   }
 
   slab(pen, at(0.0, 4.0), at(84.0, 14.0), 7.0, icing)

@@ -1,6 +1,7 @@
 // Draws the whole scene, from the back to the front.
 import browser
 import ./brush { Pen, fit_canvas, placed }
+import ./flings { draw_flung_riders, draw_streamers }
 import ./jelly { draw_castle }
 import ./layout { Frame }
 import ./point { at }
@@ -17,6 +18,10 @@ pub fn draw_stage(pen: Pen, frame: Frame) {
   draw_sky(pen, size, scale, frame.seconds())
   placed(pen, size / 2.0 - (frame.camera() + view_center) * scale, 0.0, scale, () => {
     draw_stairs(pen, frame.ride)
+
+    // Streamers go behind the castle, so that they never hide a sway.
+    draw_streamers(pen, frame)
     draw_castle(pen, frame)
+    draw_flung_riders(pen, frame)
   })
 }
