@@ -2,5 +2,54 @@
 
 @palette { color: #ff7a3d }
 
-body { background: #170e3a }
-.stage { display: block; width: 100%; height: 100dvh }
+:root {
+  --font-sans: ui-rounded, "Trebuchet MS", sans-serif;
+  --font-heading: ui-rounded, "Arial Rounded MT Bold", "Trebuchet MS", sans-serif;
+  --radius: 14px;
+  --night: #120a30;
+  --panel: #251856;
+  --ink: #241650;
+  --paper: #fff4dc;
+  --gold: #ffd45e;
+  --lilac: #c3b5ee;
+  --home: #7df0b4;
+  --astray: #ff9a9a;
+}
+
+:root, main.dark {
+  --background: var(--night);
+  --foreground: var(--paper);
+  --card: var(--panel);
+  --popover: var(--panel);
+  --muted: var(--panel);
+  --accent: #3a2880;
+  --muted-foreground: var(--lilac);
+  --border: #3f2f80;
+  --input: #8f7dd6;
+  --primary-text: #ffb587;
+  --primary: #ff8f4d;
+  --primary-foreground: var(--ink);
+  --ring: var(--gold);
+}
+
+canvas { display: block; width: 100%; height: 100%; min-width: 0; min-height: 0; contain: size }
+button { font-weight: bold }
+
+.figures { display: flex; gap: 1.75rem; margin: 0 }
+.figures dt, hgroup p {
+  margin: 0;
+  color: var(--lilac);
+  font-size: 0.72rem;
+  font-weight: bold;
+  letter-spacing: 0.09em;
+  text-transform: uppercase;
+}
+.figures dd {
+  margin: 0;
+  color: inherit;
+  font: bold 1.45rem/1.2 var(--font-heading);
+  font-variant-numeric: tabular-nums;
+  white-space: nowrap;
+}
+.home { color: var(--home) }
+.astray { color: var(--astray) }

@@ -1,24 +1,34 @@
 // The Jelly Castle Express: tap in time with one tower to fling its riders home.
-import browser
-import ./draw/layout { Frame }
-import ./draw/stage { draw_stage }
+import widgets/shortcuts { Command }
 import ./game
+import ./views/riding { Riding }
 
-fn animate(canvas: HTMLCanvasElement) {
-  pen = canvas.get_context("2d") else return
-  loop {
-    _ = await Window.next_frame()
-    draw_stage(pen, Frame { ride: game.current, spare: game.spare })
-  }
-}
+type Shortcut = squeeze | pause
+
+const riding_commands: List<Command<Shortcut>> = [
+  Command { id: Shortcut.squeeze, label: "Squeeze", keys: "space" },
+  Command { id: Shortcut.pause, label: "Pause", keys: "escape" },
+]
 
 view Page() {
-  <main class="dark" on.keydown.space={game.squeeze(event.time_stamp)}>
-    <canvas
-      class="stage"
-      role="img"
-      aria-label="The jelly castle"
-      on.mount={await animate(element)}
-    ></canvas>
+  var listener = shortcuts.Listener()
+
+  fn press(event: KeyEvent) {
+    if game.screen != :riding { return }
+    shortcut = @listener.press(event, riding_commands) else return
+    if event.repeat { return }
+    match shortcut {
+      :squeeze => game.squeeze(event.time_stamp)
+      :pause => game.pause()
+    }
+  }
+
+  // Some browsers click the focused button when Space comes up, even if its press was taken.
+  <main
+    class="dark"
+    on.keydown={press(event)}
+    on.keyup.space={if game.screen == :riding { event.prevent_default() }}
+  >
+    <Riding/>
   </main>
 }

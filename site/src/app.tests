@@ -1,8 +1,107 @@
-import test_tabs { css, open_tab, wait }
+import test_tabs { BrowserTab, css, open_tab, role, wait }
+import ./playing { announced, at_first_station, figures, keep_tapping }
 
-test "the orange castle lands in the middle of the stage" with test_tabs {
-  tab = open_tab("/")
+with test_tabs
+
+fn verdict(tab: BrowserTab) -> Text { tab.texts(css(".squeeze")).join("") }
+
+test "tapping in time sends Blueberry's ten riders home, and the castle moves on" {
+  tab = at_first_station()
+  expect tab.texts(css(".stop")) == ["Stop 1 of 4 Custard Cross Blueberry Line"]
+  keep_tapping(tab, 4, 1060ms)
+  expect verdict(tab) == "On the beat!"
+  wait(400ms)
+  expect figures(tab) == ["26 s", "4 of 41", "0"]
+  expect announced(tab) == "Hooray! You sent the cabin crew to the Airport."
+
+  keep_tapping(tab, 1, 660ms)
+  keep_tapping(tab, 1, 1060ms)
   wait(3s)
-  color = tab.color_at(css(".stage"), 400.0, 590.0)
-  expect color.r > 240 and color.b < 100
+  expect figures(tab) == ["–", "10 of 41", "0"]
+  expect announced(tab) == "Next stop Wibbledon. Change for Raspberry."
+  expect tab.texts(css(".stop")) == ["Stop 2 of 4 Wibbledon Raspberry Line"]
+}
+
+test "rushing sends the brass band to the airport" {
+  tab = at_first_station()
+  keep_tapping(tab, 4, 860ms)
+  wait(400ms)
+  expect announced(tab) == "Oh no! You sent the brass band to the Airport."
+  expect figures(tab) == ["27 s", "0 of 41", "6"]
+}
+
+test "the doors close when the countdown runs out" {
+  tab = at_first_station(frame_rate: 4)
+  wait(29500ms)
+  expect figures(tab)[0] == "1 s"
+  wait(1s)
+  expect announced(tab) == "Doors closing! 10 riders missed their stop."
+}
+
+test "every way of pressing gives one full squeeze" {
+  set_time_limit(3m)
+  way = each("stage", "button", "finger", "enter")
+  tab = at_first_station()
+  wait(400ms)
+  for _ in 0..4 {
+    expect figures(tab)[1] == "0 of 41"
+    wait(660ms)
+    match way {
+      "stage" => tab.click(css(".stage"))
+      "button" => tab.click("Squeeze")
+      "finger" => tab.tap("Squeeze")
+      else => tab.press("enter")
+    }
+
+    wait(400ms)
+  }
+
+  expect figures(tab)[1] == "4 of 41"
+}
+
+test "the button says how a tap went, and holding it down doesn't squeeze again" {
+  key = each("space", "enter")
+  tab = at_first_station()
+  wait(880ms)
+  tab.key_down(key)
+  expect verdict(tab) == "Early"
+  wait(700ms)
+  tab.key_repeat(key)
+  tab.key_up(key)
+  expect verdict(tab) == "Squeeze"
+}
+
+test "a pause holds the countdown, and Space then squeezes and doesn't pause again" {
+  tab = at_first_station()
+  wait(1500ms)
+  tab.click("Pause")
+  wait(3s)
+  tab.press("space")
+  wait(200ms)
+  expect figures(tab)[0] == "29 s"
+  expect verdict(tab) == "Squeeze"
+  tab.press("space")
+  expect verdict(tab) == "Wrong way"
+  expect tab.count(role(:dialog)) == 0
+}
+
+test "Escape pauses and carries on, and leaving the tab pauses" {
+  tab = at_first_station()
+  tab.press("escape")
+  expect tab.is_visible("Carry on")
+  tab.press("escape")
+  expect not tab.is_visible("Carry on")
+  tab.hide()
+  wait(1m)
+  tab.show()
+  expect tab.is_visible("Carry on")
+}
+
+test "starting again puts everybody back aboard" {
+  tab = at_first_station()
+  keep_tapping(tab, 5, 860ms)
+  expect figures(tab)[2] == "6"
+  tab.press("escape")
+  tab.click("Start again")
+  expect figures(tab) == ["–", "0 of 41", "0"]
 }

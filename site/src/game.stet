@@ -1,35 +1,76 @@
 // The ride that's under way, and the clock that drives it.
+import ./rules/coach { Verdict, judge_tap }
+import ./rules/passengers { tally }
 import ./rules/ride { Ride }
+import ./rules/staircases { Staircase }
 import ./rules/sway { ticks_per_second }
 
 const tick_ms = 1000.0 / F64(ticks_per_second)
+const verdict_ticks = 45
 
 // After a stall the ride picks up where it was, so that a slow device costs no time at a station.
-const longest_gap_ms = 250.0
+const longest_gap_ms = 300.0
 
+pub type Screen = riding | paused
+
+pub var screen = Screen.riding
 pub var current = Ride(:trifle)
+pub live score = tally(@current.passengers)
 
 // The part of a tick that has passed since the last whole one.
 pub var spare = 0.0
 var latest_ms: F64? = none
 
-task keep_time {
-  loop { catch_up(await Window.next_frame()) }
+// How the latest tap went, for a moment after it.
+pub var verdict: Verdict? = none
+var verdict_tick = 0
+
+pub fn start(staircase: Staircase) {
+  @current = Ride(staircase)
+  @spare = 0.0
+  @verdict = none
+  resume()
 }
 
-fn catch_up(now_ms: F64) {
+pub fn pause() {
+  if @screen == :riding { @screen = :paused }
+}
+
+pub fn resume() {
+  @latest_ms = none
+  @screen = :riding
+}
+
+// A squeeze lands when it was made, and not at the next frame.
+pub fn squeeze(time_ms: F64) {
+  if @screen != :riding { return }
+  catch_up(time_ms)
+  @verdict = judge_tap(@current).map(((_, judged)) => judged)
+  @verdict_tick = @current.clock
+  @current.squeeze()
+}
+
+task pause_when_away {
+  loop {
+    await Window.wait_for(["blur", "visibilitychange"])
+    pause()
+  }
+}
+
+// A picture calls this just before it paints, so that what it shows is never a frame old.
+pub fn catch_up(now_ms: F64) {
+  if @screen == :paused { return }
   gap_ms = now_ms - (@latest_ms else now_ms)
   if gap_ms < 0.0 { return }
   @latest_ms = now_ms
   @spare += min(gap_ms, longest_gap_ms) / tick_ms
   while @spare >= 1.0 {
     @spare -= 1.0
-    @current.tick()
+    tick()
   }
 }
 
-// A squeeze lands when it was made, and not at the next frame.
-pub fn squeeze(time_ms: F64) {
-  catch_up(time_ms)
-  @current.squeeze()
+fn tick() {
+  @current.tick()
+  if @current.clock - @verdict_tick > verdict_ticks { @verdict = none }
 }

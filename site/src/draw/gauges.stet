@@ -3,14 +3,12 @@
 import browser
 import math { pi }
 import ../rules/castle { Tower }
+import ../rules/coach { is_waking }
 import ../rules/lines { Line }
 import ../rules/ride { Ride }
 import ./brush { Pen, disc, fill, gold, ink, label, placed, polyline, ring, tint }
 import ./layout { Frame, spine }
 import ./point { Point, at, upward }
-
-// A tower that shouldn't be woken gets a warning once it swings this wide.
-const alarming_swing = 0.72
 
 pub fn draw_gauges(pen: Pen, frame: Frame) {
   if frame.ride.phase != :calling { return }
@@ -20,7 +18,7 @@ pub fn draw_gauges(pen: Pen, frame: Frame) {
       draw_reach(pen, frame.ride, tower)
       draw_hoop(pen, frame.ride, tower)
       draw_bell(pen, frame, tower, gold)
-    } else if tower.sway.swing() > alarming_swing and not frame.ride.riding(tower.line).is_empty() {
+    } else if is_waking(frame.ride, tower) {
       draw_reach(pen, frame.ride, tower)
       draw_bell(pen, frame, tower, "#ff5a5a")
       warning = lollipop(frame.ride, tower.line, frame.tilt(tower)) - at(0.0, 32.0)

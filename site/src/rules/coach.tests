@@ -1,0 +1,58 @@
+import ./staircases { Staircase }
+
+fn after_landing(ticks: Int, staircase: Staircase = :trifle) -> Ride {
+  var ride = Ride(staircase)
+  while ride.phase != :calling { ride.tick() }
+  for _ in 0..ticks { ride.tick() }
+  ride
+}
+
+test "a tap is judged by where Blueberry is in its sway of 106 ticks" {
+  (ticks, verdict) = each(
+    (106, Verdict.on_beat),
+    (98, Verdict.on_beat),
+    (90, Verdict.early),
+    (122, Verdict.late),
+    (53, Verdict.against),
+  )
+  expect judge_tap(after_landing(ticks)) == (Line.blueberry, verdict)
+}
+
+test "at an interchange, a tap counts for the tower that it suits" {
+  expect judge_tap(after_landing(72, staircase: :midnight)) == (Line.grape, Verdict.on_beat)
+  expect judge_tap(after_landing(106, staircase: :midnight)) == (Line.blueberry, Verdict.on_beat)
+}
+
+expect judge_tap(Ride(:trifle)) is none
+
+test "the next beat comes when it was forecast, whatever taps came before" (gaps: [u8; 6]) {
+  var ride = after_landing(0)
+  for gap in gaps {
+    ride.squeeze()
+    for _ in 0..gap { ride.tick() }
+  }
+
+  for tower in wanted_towers(ride) {
+    var later = copy tower
+    for _ in 0..ticks_to_beat(tower).round().to_int_clamped() { later = later.after_tick() }
+    expect later.sway.timing() > 0.99
+  }
+}
+
+test "an interchange asks for both of its rhythms" {
+  expect announcement(Ride(:midnight))
+    == "Next stop Lantern Junction. Change for Blueberry and Grape."
+  expect announcement(after_landing(1, staircase: :midnight))
+    == "Two rhythms at once! Tap for both Blueberry and Grape."
+}
+
+test "there's a warning before a neighbor flings anybody" {
+  var ride = after_landing(0), heard = List<Text>()
+  while ride.passengers.all(it => it.exit is none) {
+    if ride.phase_ticks % 88 == 0 { ride.squeeze() }
+    heard.push(announcement(ride))
+    ride.tick()
+  }
+
+  expect heard[heard.size - 100..].all(it => it == "Careful, you're waking the Lemon tower!")
+}

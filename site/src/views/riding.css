@@ -1,0 +1,77 @@
+.riding { display: grid; grid-template: auto minmax(0, 1fr) / minmax(0, 1fr); height: 100dvh }
+
+.board { display: flex; align-items: center; gap: 0.4rem 1.75rem; padding: 0.6rem 1.25rem }
+.stop { display: flex; flex: 1; align-items: center; gap: 1rem }
+.stop hgroup { display: block }
+h1 { margin: 0; font-size: 1.45rem; font-weight: bold; line-height: 1.2; white-space: nowrap }
+.lines { display: flex; flex-wrap: wrap; gap: 0.15rem 0.4rem }
+.line-tag {
+  padding: 0.1em 0.8em;
+  border-radius: 1em;
+  color: var(--ink);
+  font-weight: bold;
+  white-space: nowrap;
+}
+.tools { display: flex }
+
+.playfield {
+  display: grid;
+  grid-template: minmax(0, 1fr) auto auto / minmax(0, 1fr);
+  cursor: pointer;
+  touch-action: none;
+  -webkit-user-select: none;
+  user-select: none;
+  -webkit-tap-highlight-color: transparent;
+}
+.announcement {
+  display: grid;
+  place-content: center;
+  margin: 0;
+  padding: 0.55rem 1rem;
+  font-size: 1.1rem;
+  font-weight: bold;
+  text-align: center;
+}
+.controls {
+  display: grid;
+  grid-template: 4.25rem / minmax(0, 1fr) 12.5rem;
+  gap: 0.75rem;
+  width: min(100%, 56rem);
+  margin-inline: auto;
+  padding: 0 1rem 0.9rem;
+}
+.beats { border-radius: 1.5rem; background: var(--panel) }
+
+.squeeze {
+  --jelly: #ff8f4d;
+  height: 100%;
+  border: 0;
+  border-radius: 2rem 2rem 1rem 1rem;
+  background: linear-gradient(#fff5, #fff0 60%), var(--jelly);
+  box-shadow: inset 0 -5px #0002;
+  color: var(--ink);
+  font: bold 1.35rem var(--font-heading);
+  transition: scale 0.1s;
+}
+.squeeze:not(.verdict-none) { scale: 1.03 0.92 }
+.verdict-on_beat { --jelly: var(--home) }
+.verdict-early, .verdict-late { --jelly: var(--gold) }
+.verdict-against { --jelly: var(--lilac) }
+
+@media (max-width: 640px) and (orientation: portrait) {
+  .board { flex-wrap: wrap; justify-content: space-between; column-gap: 0.5rem; padding-inline: 1rem }
+  .stop { flex-basis: 100%; justify-content: space-between; min-height: 2.75rem }
+  .lines { flex-direction: column; align-items: end; font-size: 0.75rem }
+  h1, .figures dd { font-size: 1.2rem }
+  .figures { gap: 1rem }
+  .announcement { height: 4rem; font-size: 1rem }
+  .controls { grid-template: 4.25rem 5rem / minmax(0, 1fr) }
+}
+
+@media (max-height: 480px) {
+  .board { padding-block: 0.1rem }
+  h1, .figures dd { font-size: 1rem }
+  .lines { font-size: 0.7rem }
+  .announcement { padding-block: 0.15rem; font-size: 0.85rem }
+  .controls { grid-template-rows: 2.75rem; padding-bottom: 0.35rem }
+}

@@ -1,0 +1,95 @@
+// The screen on which the game is played.
+import icons { Icon }
+import widgets/dialog
+import ../game
+import ../rules/coach { announcement }
+import ../rules/lines { Line }
+import ../rules/staircases { depot }
+import ../rules/sway { ticks_per_second }
+import ./picture { Picture }
+
+fn press(event: PointerEvent) {
+  if event.button == 0 { game.squeeze(event.time_stamp) }
+}
+
+pub view Riding() {
+  <div class="riding">
+    <Board/>
+    <div class="playfield" on.pointerdown={press(event)}>
+      <Picture class="stage" subject={:stage}/>
+      <p class="announcement" role="status">{announcement(game.current)}</p>
+      <div class="controls">
+        <Picture class="beats" subject={:beats}/>
+        <SqueezeButton/>
+      </div>
+    </div>
+    if game.screen == :paused { <PauseDialog/> }
+  </div>
+}
+
+view Board() {
+  live stops = game.current.stations.size
+  live seconds_left = game.current.ticks_left().ceil_div(ticks_per_second)
+
+  <header class="board">
+    <div class="stop">
+      if game.current.station() is some(station) {
+        <hgroup>
+          <p>"Stop {game.current.stop + 1} of {@stops}"</p>
+          <h1>{station.name}</h1>
+        </hgroup>
+        <div class="lines">
+          for line in station.lines { <LineTag line={line}/> }
+        </div>
+      } else {
+        <hgroup><p>"End of the line"</p><h1>"The {depot}"</h1></hgroup>
+      }
+    </div>
+    <dl class="figures">
+      <div class.astray={0 < @seconds_left <= 5}>
+        <dt>"Leaves in"</dt>
+        <dd>
+          if game.current.phase == :calling { "{@seconds_left} s" } else { "–" }
+        </dd>
+      </div>
+      <div class="home"><dt>"Home"</dt><dd>"{game.score.home} of {game.score.total()}"</dd></div>
+      <div class.astray={game.score.astray > 0}>
+        <dt>"Astray"</dt><dd>"{game.score.astray}"</dd>
+      </div>
+    </dl>
+    <div class="tools">
+      <button class="icon ghost" aria-label="Pause" on.click={game.pause()}>
+        <Icon name={icons.pause}/>
+      </button>
+    </div>
+  </header>
+}
+
+view LineTag(line: Line) {
+  <span class="line-tag" style.background-color="hsl({line.hue} 90% 70%)">
+    "{line.flavor} Line"
+  </span>
+}
+
+// A pointer has already squeezed by the time that it clicks, so only a click without one counts.
+view SqueezeButton() {
+  <button
+    class="squeeze verdict-{game.verdict?.name else "none"}"
+    aria-label="Squeeze"
+    autofocus
+    on.click={if event.click_count == 0 { game.squeeze(event.time_stamp) }}
+    on.keydown.enter={if event.repeat { event.prevent_default() }}
+  >
+    {game.verdict?.words else "Squeeze"}
+  </button>
+}
+
+view PauseDialog() {
+  <dialog.Dialog class="pause" aria-label="Paused" on.close={game.resume()}>
+    <div class="stack">
+      <h2>"Held at a red signal"</h2>
+      <button class="primary" autofocus on.click={game.resume()}>"Carry on"</button>
+      <button on.click={game.start(game.current.staircase)}>"Start again"</button>
+    </div>
+  </dialog.Dialog>
+}
