@@ -14,15 +14,18 @@
   --lilac: #c3b5ee;
   --home: #7df0b4;
   --astray: #ff9a9a;
+  background: var(--night);
 }
 
-:root, main.dark {
+/* It's always night here. */
+main.dark {
   --background: var(--night);
   --foreground: var(--paper);
   --card: var(--panel);
   --popover: var(--panel);
   --muted: var(--panel);
   --accent: #3a2880;
+  --secondary: #3a2880;
   --muted-foreground: var(--lilac);
   --border: #3f2f80;
   --input: #8f7dd6;
@@ -53,3 +56,4 @@ button { font-weight: bold }
 }
 .home { color: var(--home) }
 .astray { color: var(--astray) }
+.rating { color: var(--gold); white-space: nowrap }

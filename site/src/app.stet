@@ -1,6 +1,7 @@
 // The Jelly Castle Express: tap in time with one tower to fling its riders home.
 import widgets/shortcuts { Command }
 import ./game
+import ./views/closing { Closing }
 import ./views/riding { Riding }
 
 type Shortcut = squeeze | pause
@@ -29,6 +30,9 @@ view Page() {
     on.keydown={press(event)}
     on.keyup.space={if game.screen == :riding { event.prevent_default() }}
   >
-    <Riding/>
+    match game.screen {
+      :riding | :paused => <Riding/>
+      :closing => <Closing/>
+    }
   </main>
 }

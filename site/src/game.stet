@@ -11,7 +11,7 @@ const verdict_ticks = 45
 // After a stall the ride picks up where it was, so that a slow device costs no time at a station.
 const longest_gap_ms = 300.0
 
-pub type Screen = riding | paused
+pub type Screen = riding | paused | closing
 
 pub var screen = Screen.riding
 pub var current = Ride(:trifle)
@@ -73,4 +73,5 @@ pub fn catch_up(now_ms: F64) {
 fn tick() {
   @current.tick()
   if @current.clock - @verdict_tick > verdict_ticks { @verdict = none }
+  if @screen == :riding and @current.phase == :ended { @screen = :closing }
 }

@@ -71,7 +71,8 @@ pub fn track(pen: Pen, points: [Point], width: F64, color: Str) {
   outline(pen, points[..1])
   for i in 1..points.size {
     next = points[min(i + 1, points.size - 1)]
-    pen.arc_to(points[i].x, points[i].y, next.x, next.y, 20)
+    room = min(points[i].distance(points[i - 1]), points[i].distance(next))
+    pen.arc_to(points[i].x, points[i].y, next.x, next.y, min(20.0, room / 2.0))
   }
 
   stroke(pen, width, color)

@@ -1,6 +1,7 @@
 // A canvas that's painted afresh in every frame.
 import browser
 import ../draw/beats { draw_beats }
+import ../draw/closing_map { draw_closing_map }
 import ../draw/layout { Frame }
 import ../draw/stage { draw_stage }
 import ../game
@@ -8,6 +9,7 @@ import ../game
 pub table Subject | description: Str {
   stage           | "The jelly castle on its staircase"
   beats           | "The coming beats"
+  closing_map     | "A map of where every rider ended up"
 }
 
 fn animate(canvas: HTMLCanvasElement, subject: Subject) {
@@ -17,6 +19,7 @@ fn animate(canvas: HTMLCanvasElement, subject: Subject) {
     match subject {
       :stage => draw_stage(pen, frame)
       :beats => draw_beats(pen, frame)
+      :closing_map => draw_closing_map(pen, frame)
     }
 
     game.catch_up(await Window.next_frame())

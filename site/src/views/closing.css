@@ -1,0 +1,15 @@
+.closing { display: grid; grid-template: 100dvh / minmax(0, 1fr) 30rem }
+.map { background: var(--paper) }
+
+section { display: flex; flex-direction: column; gap: 1.1rem; padding: 1.5rem; overflow-y: auto }
+header { display: flex; align-items: end; justify-content: space-between; gap: 1rem; font-size: 1.7rem }
+h1 { margin: 0; font-size: 1.6rem; font-weight: bold }
+.journeys { min-height: 12rem; overflow-y: auto }
+td .home, td .astray { font-weight: bold }
+small { display: block; color: var(--lilac); font-size: 0.75rem; line-height: 1.1 }
+
+@media (max-width: 900px) {
+  .closing { grid-template: min(95vw, 100dvh) auto / minmax(0, 1fr) }
+  section { padding: 1rem }
+  h1 { font-size: 1.3rem }
+}

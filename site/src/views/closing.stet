@@ -1,0 +1,97 @@
+// The closing map, with a list of where each party ended up.
+import fields
+import extra/data_table
+import ../game
+import ../rules/outcome { destination_of, headline, stars }
+import ../rules/passengers { Passenger }
+import ../rules/staircases { Station, depot }
+import ./picture { Picture }
+import ./rating { Rating }
+
+data Journey { party: Text, riders: Int, wanted: Text, got_off: Text, ended_up: Text }
+Journey is fields.Fields
+
+fn journey(passenger: Passenger, stations: [Station]) -> Journey {
+  Journey {
+    party: passenger.party.name,
+    riders: passenger.party.riders,
+    wanted: passenger.party.line.terminus,
+    got_off: passenger.exit.map(exit => "via {stations[exit.station].name}") else "never got off",
+    ended_up: destination_of(passenger).title(),
+  }
+}
+
+pub view Closing() {
+  <div class="closing">
+    <Picture class="map" subject={:closing_map}/>
+    <section>
+      <header>
+        <hgroup><p>{game.current.staircase.title}</p><h1>{headline(game.score)}</h1></hgroup>
+        <Rating stars={stars(game.score.home, game.score.total())}/>
+      </header>
+      <dl class="figures">
+        <div class="home"><dt>"Home"</dt><dd>"{game.score.home} of {game.score.total()}"</dd></div>
+        <div class.astray={game.score.astray > 0}>
+          <dt>"Astray"</dt><dd>"{game.score.astray}"</dd>
+        </div>
+        <div><dt>"In the {depot}"</dt><dd>"{game.score.aboard}"</dd></div>
+      </dl>
+      <Onward/>
+      <Journeys/>
+    </section>
+  </div>
+}
+
+view Onward() {
+  // The focus comes late, so that a player who's still tapping doesn't skip the map.
+  var is_ready = false
+  live staircase = game.current.staircase
+  live next = @staircase.next()
+
+  task get_ready {
+    await sleep(2s)
+    @is_ready = true
+  }
+
+  <div class="row">
+    if @next is some(next) {
+      <button class="primary" autofocus={@is_ready} on.click={game.start(next)}>
+        "Next staircase"
+      </button>
+    }
+    <button
+      class.primary={@next is none}
+      autofocus={@is_ready and @next is none}
+      on.click={game.start(@staircase)}
+    >
+      "Ride again"
+    </button>
+  </div>
+}
+
+view Journeys() {
+  // One page holds every party of the longest staircase.
+  var query = data_table.Query { page_size: 50 }
+
+  // Mishaps make the best reading, so they come first.
+  live passengers =
+    game.current.passengers.sorted_by(it => (it.fate() == :home, it.fate() == :aboard))
+  live journeys = @passengers.map(it => journey(it, game.current.stations))
+  live columns = [data_table.column("party", "Party"), data_table.column("ended_up", "Ended up")]
+  live table =
+    data_table.table(@journeys, it => it.party, @columns, @query, on.query: @query = value)
+
+  <data_table.Table class="journeys" table={@table} label="Where everybody ended up" cards={false}>
+    view cell(row, field) {
+      if field == "ended_up" {
+        <div class={if row.ended_up == row.wanted { "home" } else { "astray" }}>
+          {row.ended_up}
+        </div>
+        <small>{row.got_off}</small>
+      } else {
+        <div>{row.party}</div>
+        <small>"{row.riders} for the {row.wanted}"</small>
+      }
+    }
+  </data_table.Table>
+}
