@@ -10,6 +10,7 @@
   --panel: #251856;
   --ink: #241650;
   --paper: #fff4dc;
+  --orange: #ff8f4d;
   --gold: #ffd45e;
   --lilac: #c3b5ee;
   --home: #7df0b4;
@@ -30,7 +31,7 @@ main.dark {
   --border: #3f2f80;
   --input: #8f7dd6;
   --primary-text: #ffb587;
-  --primary: #ff8f4d;
+  --primary: var(--orange);
   --primary-foreground: var(--ink);
   --ring: var(--gold);
 }

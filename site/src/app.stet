@@ -2,6 +2,7 @@
 import widgets/shortcuts { Command }
 import ./game
 import ./views/closing { Closing }
+import ./views/menu { Menu }
 import ./views/riding { Riding }
 
 type Shortcut = squeeze | pause
@@ -31,6 +32,7 @@ view Page() {
     on.keyup.space={if game.screen == :riding { event.prevent_default() }}
   >
     match game.screen {
+      :menu => <Menu/>
       :riding | :paused => <Riding/>
       :closing => <Closing/>
     }

@@ -1,21 +1,29 @@
 // The ride that's under way, and the clock that drives it.
+import storage
 import ./rules/coach { Verdict, judge_tap }
+import ./rules/conductor { Conductor }
 import ./rules/passengers { tally }
+import ./rules/records { Records }
 import ./rules/ride { Ride }
 import ./rules/staircases { Staircase }
 import ./rules/sway { ticks_per_second }
 
 const tick_ms = 1000.0 / F64(ticks_per_second)
 const verdict_ticks = 45
+const demonstration = Staircase.parfait
 
 // After a stall the ride picks up where it was, so that a slow device costs no time at a station.
 const longest_gap_ms = 300.0
 
-pub type Screen = riding | paused | closing
+pub type Screen = menu | riding | paused | closing
 
-pub var screen = Screen.riding
-pub var current = Ride(:trifle)
+pub var screen = Screen.menu
+pub var current = Ride(demonstration)
+var conductor = Conductor()
 pub live score = tally(@current.passengers)
+
+live saved = storage.slot("records", Records {})
+pub live records = @saved.value
 
 // The part of a tick that has passed since the last whole one.
 pub var spare = 0.0
@@ -30,6 +38,12 @@ pub fn start(staircase: Staircase) {
   @spare = 0.0
   @verdict = none
   resume()
+}
+
+pub fn show_menu() {
+  @current = Ride(demonstration)
+  @conductor = Conductor()
+  @screen = :menu
 }
 
 pub fn pause() {
@@ -71,7 +85,17 @@ pub fn catch_up(now_ms: F64) {
 }
 
 fn tick() {
+  if @screen == :menu and @conductor.taps_now(@current) { @current.squeeze() }
   @current.tick()
   if @current.clock - @verdict_tick > verdict_ticks { @verdict = none }
-  if @screen == :riding and @current.phase == :ended { @screen = :closing }
+  if @current.phase == :ended {
+    if @screen == :riding { finish() }
+    if @screen == :menu { show_menu() }
+  }
+}
+
+fn finish() {
+  @screen = :closing
+  (staircase, home) = (@current.staircase, @score.home)
+  @saved.change(it => it.note(staircase, home))
 }

@@ -1,9 +1,13 @@
 // What the page tests share.
 import test_tabs { BrowserTab, css, open_tab, role, wait }
+import ./rules/conductor { Conductor }
+import ./rules/ride { Ride }
+import ./rules/staircases { Staircase }
 
 // Opens the first staircase, and waits for the castle to land at Custard Cross.
 pub fn at_first_station(frame_rate: Int = 10) -> BrowserTab {
   tab = open_tab("/")
+  tab.press("space")
   wait(100ms)
   tab.set_frame_rate(frame_rate)
   wait(2320ms)
@@ -36,4 +40,22 @@ pub fn after_a_mixed_ride() -> BrowserTab {
   keep_tapping(tab, 6, 1320ms)
   sit_out_the_ride(tab)
   tab
+}
+
+// Starts a staircase from the menu, and presses Space whenever the conductor would, until this
+// stop.
+pub fn play_well(tab: BrowserTab, staircase: Staircase, last_tick: Int = 100_000) {
+  tab.click(css(".departure", showing: staircase.title))
+  wait(20ms)
+  tab.set_frame_rate(4)
+  var ride = Ride(staircase), conductor = Conductor(), last_tap = 0
+  while ride.phase != :ended and ride.clock < last_tick {
+    if conductor.taps_now(ride) {
+      keep_tapping(tab, 1, 10ms * (ride.clock - last_tap))
+      last_tap = ride.clock
+      ride.squeeze()
+    }
+
+    ride.tick()
+  }
 }

@@ -68,6 +68,8 @@ pub fn Staircase.lines(self) -> List<Line> {
   Line.all.filter(line => stations.any(it => it.lines.has(line)))
 }
 
+pub fn Staircase.riders(self) -> Int { @bookings().sum(((party, _)) => party.riders) }
+
 pub fn Staircase.next(self) -> Staircase? { Staircase.all.get(Int(self) + 1) }
 
 // Each party, with the first station at which it's aboard. A tower fills up again as soon as it has

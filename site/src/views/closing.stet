@@ -66,6 +66,7 @@ view Onward() {
     >
       "Ride again"
     </button>
+    <button on.click={game.show_menu()}>"All staircases"</button>
   </div>
 }
 

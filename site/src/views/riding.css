@@ -43,7 +43,7 @@ h1 { margin: 0; font-size: 1.45rem; font-weight: bold; line-height: 1.2; white-s
 .beats { border-radius: 1.5rem; background: var(--panel) }
 
 .squeeze {
-  --jelly: #ff8f4d;
+  --jelly: var(--orange);
   height: 100%;
   border: 0;
   border-radius: 2rem 2rem 1rem 1rem;

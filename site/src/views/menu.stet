@@ -1,0 +1,55 @@
+// The first screen. The conductor plays beside the list of staircases, to show how it's done.
+import widgets/shortcuts { KeyCaps }
+import ../game
+import ../rules/outcome { stars }
+import ../rules/staircases { Staircase }
+import ./picture { Picture }
+import ./rating { Rating }
+
+pub view Menu() {
+  // The one button starts the first staircase that hasn't yet been ridden perfectly.
+  live suggested =
+    Staircase.all.first_where(it => game.records.best(it) != it.riders()) else Staircase.trifle
+
+  <div class="menu">
+    <section>
+      <h1><span>"The"</span>" Jelly Castle "<span>"Express"</span></h1>
+      <p>
+        "One button squeezes the castle. " <strong>"Tap in time with one tower"</strong>
+        " until it flings its riders home. Tap sloppily, and the brass band goes to the airport."
+      </p>
+      <ol>
+        for staircase in Staircase.all {
+          <li><Departure staircase={staircase} is_suggested={staircase == @suggested}/></li>
+        }
+      </ol>
+      <p class="keys">
+        <KeyCaps keys="space"/>" or a tap squeezes. "<KeyCaps keys="escape"/>" pauses."
+      </p>
+    </section>
+    <div class="stage" role="presentation" on.click={game.start(@suggested)}>
+      <Picture subject={:stage}/>
+    </div>
+  </div>
+}
+
+view Departure(staircase: Staircase, is_suggested: Bool) {
+  <button
+    class="plain departure"
+    class.suggested={is_suggested}
+    autofocus={is_suggested}
+    on.click={game.start(staircase)}
+  >
+    <span><strong>{staircase.title}</strong>" "<small>{staircase.blurb}</small></span>
+    " "
+    <span class="best">
+      if game.records.best(staircase) is some(best) {
+        <Rating stars={stars(best, staircase.riders())}/>
+        " "
+        <small>"{best} of {staircase.riders()}"</small>
+      } else if is_suggested {
+        <strong>"All aboard!"</strong>
+      }
+    </span>
+  </button>
+}
