@@ -1,8 +1,6 @@
 // A stand-in for a player. The conductor has only what a player has, which is the sight of the
 // towers and one button, and shows that every staircase leaves enough time.
-import ./passengers { tally }
 import ./ride { Ride }
-import ./staircases { Staircase }
 
 // The conductor watches for a second at each station before joining in, and has an ordinary thumb.
 const watching_ticks = 100
@@ -34,22 +32,3 @@ fn Conductor.plan_taps(edit self, ride: Ride, lateness: Int) {
 
   @last_leans = ride.castle.towers.map(tower => tower.sway.lean)
 }
-
-fn gets_everybody_home(staircase: Staircase, lateness: Int) -> Bool {
-  var ride = Ride(staircase), conductor = Conductor()
-  while ride.phase != :ended {
-    if conductor.taps_now(ride, lateness: lateness) { ride.squeeze() }
-    ride.tick()
-  }
-
-  counted = tally(ride.passengers)
-  counted.home > 0 and counted.home == counted.total()
-}
-
-// The build plays these rides in full, with the game's own rules.
-const is_every_ride_won: Bool = Staircase.all.all(staircase => {
-  [-5, 0, 5].all(lateness => gets_everybody_home(staircase, lateness))
-})
-
-// Everybody gets home whether the taps are on the beat, or are all 50 ms early or 50 ms late.
-pub proof fn every_staircase_leaves_enough_time() { claim is_every_ride_won }

@@ -45,9 +45,7 @@ test "on the last staircase, taking one tower at a time leaves riders behind" {
     chosen = if starts_with_taller { wanted.first() } else { wanted.last() }
     for i, tower in copy ride.castle.towers {
       is_on_beat = tower.sway.has_passed(0, before.towers[i].sway)
-      if chosen == tower.line and is_on_beat and ride.phase_ticks >= watching_ticks {
-        ride.squeeze()
-      }
+      if chosen == tower.line and is_on_beat and ride.phase_ticks >= 100 { ride.squeeze() }
     }
   }
 
