@@ -58,16 +58,16 @@ fn draw_destination(pen: Pen, ride: Ride, place: Destination) {
     label(pen, "🧊", spot + at(0.0, 2.0), 25.0, ink)
   }
 
-  corner = yard(ride, place).corner
-  label(pen, place.title(), corner - at(0.0, 32.0), 22.0, ink, align: :left)
-  label(
-    pen,
-    caption(tally(arrivals(ride.passengers, place))),
-    corner - at(0.0, 11.0),
-    17.0,
-    "#66548f",
-    align: :left,
-  )
+  (side, align) = if place == :depot {
+    (-1.0, CanvasTextAlign.right)
+  } else {
+    (1.0, CanvasTextAlign.left)
+  }
+
+  corner = at(spot.x + 38.0 * side, yard(ride, place).corner.y)
+  words = caption(tally(arrivals(ride.passengers, place)))
+  label(pen, place.title(), corner - at(0.0, 32.0), 22.0, ink, align: align)
+  label(pen, words, corner - at(0.0, 11.0), 17.0, "#66548f", align: align)
 }
 
 fn caption(here: Tally) -> Text {

@@ -50,7 +50,7 @@ fn draw_hoop(pen: Pen, ride: Ride, tower: Tower) {
 
 fn draw_bell(pen: Pen, frame: Frame, tower: Tower, color: Str) {
   curve = spine(frame.ride, tower.line, 1.0)
-  hook = curve.lollipop() + upward(curve.bend + pi / 2.0) * 25.0 - at(0.0, 18.0)
+  hook = curve.lollipop() + upward(curve.bend + pi / 2.0) * 28.0 - at(0.0, 18.0)
   knock = (6.0 * (frame.tilt(tower) - 1.0)).clamp(0.0, 1.3)
   placed(pen, hook, -knock, 1.0, () => {
     disc(pen, at(0.0, 0.0), 3.5, color)

@@ -21,21 +21,29 @@ pub fn draw_castle(pen: Pen, frame: Frame) {
   stretch = pose.stretch + 0.05 * (pi * recovered.sqrt()).sin()
   placed(pen, pose.origin - at(0.0, 9.0), pose.angle, 1.0, () => {
     pen.scale(1.0 - 0.7 * pose.stretch, 1.0 + stretch)
-    draw_gauges(pen, frame)
-    for tower in frame.ride.castle.towers { draw_tower(pen, frame, tower) }
+    draw_towers(pen, frame)
     pen.scale(1.0 - 1.6 * (stretch - pose.stretch), 1.0)
     draw_body(pen)
     draw_face(pen, is_squeezed: recovered < 0.8 or frame.seconds().floor_mod(3.7) > 3.58)
   })
 }
 
-fn draw_tower(pen: Pen, frame: Frame, tower: Tower) {
+// The towers to tap for are drawn last, and with bigger lollipops, so that no neighbor hides them.
+fn draw_towers(pen: Pen, frame: Frame) {
+  wanted = frame.ride.station()?.lines else []
+  towers = frame.ride.castle.towers
+  for tower in towers.filter(it => not wanted.has(it.line)) { draw_tower(pen, frame, tower, 10.0) }
+  draw_gauges(pen, frame)
+  for tower in towers.filter(it => wanted.has(it.line)) { draw_tower(pen, frame, tower, 15.0) }
+}
+
+fn draw_tower(pen: Pen, frame: Frame, tower: Tower, lollipop_radius: F64) {
   curve = spine(frame.ride, tower.line, frame.tilt(tower))
   draw_wall(pen, tower.line, curve)
   polyline(pen, [curve.point(1.0), curve.lollipop()], 3.0, paper)
   draw_passengers(pen, frame, tower, curve)
   placed(pen, curve.point(1.0), curve.bend, 1.0, () => draw_roof(pen, tower.line))
-  line_badge(pen, tower.line, curve.lollipop(), 13.0)
+  line_badge(pen, tower.line, curve.lollipop(), lollipop_radius)
 }
 
 // One side of a tower, with the ribs that its mould left. `side` is -1 for the left and 1 for the

@@ -50,8 +50,9 @@ pub fn branch(station: Station, line: Line) -> List<Point> {
   }
 }
 
+// The camera sets off slowly, since the first hop is the shortest.
 pub fn Frame.camera(self) -> Point {
-  landing(@ride.stop - 1).toward(landing(@ride.stop), eased(@flop_progress()))
+  landing(@ride.stop - 1).toward(landing(@ride.stop), eased(@flop_progress().pow(1.45)))
 }
 
 // `stretch` is how much taller than usual the castle is, so it's negative in a splat.
@@ -85,7 +86,7 @@ pub fn Frame.castle_pose(self) -> Pose {
   splatted = max((hops - F64(hop) - 0.75) / 0.25, 0.0)
   Pose {
     origin: landing(@ride.stop - 1)
-      + from.origin.leaping(to.origin, 50.0 + 25.0 * F64(hop), airborne),
+      + from.origin.leaping(to.origin, 36.0 + 14.0 * F64(hop), airborne),
     angle: from.angle + (to.angle - from.angle) * eased(airborne),
     stretch: 0.1 * (pi * airborne).sin() - 0.24 * (pi * splatted).sin(),
   }

@@ -8,7 +8,7 @@ pub const map_size = at(820.0, 780.0)
 pub const tread = 36.0
 
 pub fn station_spot(ride: Ride, station: Int) -> Point {
-  at(230.0 + tread * F64(station), 66.0 + 490.0 * F64(station) / F64(ride.stations.size - 1))
+  at(230.0 + tread * F64(station), 62.0 + 440.0 * F64(station) / F64(ride.stations.size - 1))
 }
 
 // The express turns down a step at each station, and ends at the depot.

@@ -131,10 +131,17 @@ fn draw_name_board(pen: Pen, name: Str) {
   label(pen, name, center + at(0.0, 1.0), 24.0, paper)
 }
 
+// A fridge that's big enough for a castle, with its door open and its light on.
 fn draw_depot(pen: Pen) {
-  slab(pen, at(400.0, -181.0), at(210.0, 340.0), 30.0, "#e3f4fb")
-  stroke(pen, 5.0, "#9cc4dc")
-  polyline(pen, [at(297.0, -235.0), at(503.0, -235.0)], 5.0, "#9cc4dc")
-  for y in [-280.0, -185.0] { slab(pen, at(322.0, y), at(11.0, 52.0), 5.0, "#7d9fbd") }
+  (enamel, trim) = ("#e3f4fb", "#9cc4dc")
+  for (x, width) in [(370.0, 170.0), (0.0, 570.0)] {
+    slab(pen, at(x, -256.0), at(width, 488.0), 30.0, enamel)
+    stroke(pen, 5.0, trim)
+  }
+
+  slab(pen, at(0.0, -250.0), at(526.0, 456.0), 20.0, "#5f8fc0")
+  slab(pen, at(428.0, -250.0), at(12.0, 110.0), 6.0, trim)
+  disc(pen, at(190.0, -420.0), 40.0, "#fff4dc55")
+  disc(pen, at(190.0, -420.0), 18.0, paper)
   draw_name_board(pen, "The {depot}")
 }

@@ -45,7 +45,7 @@ pub fn Staircase.stations(self) -> List<Station> {
       station("Piccajelly", [:lemon, :mint]),
     ]
     :bombe => [
-      station("Blancmange Bridge", [:grape]),
+      station("Jam Bridge", [:grape]),
       station("Aspic Arch", [:blueberry, :mint]),
       station("Meringue Gate", [:lemon]),
       station("Fool's Junction", [:raspberry, :grape]),

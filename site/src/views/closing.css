@@ -4,8 +4,9 @@
 section { display: flex; flex-direction: column; gap: 1.1rem; padding: 1.5rem; overflow-y: auto }
 header { display: flex; align-items: end; justify-content: space-between; gap: 1rem; font-size: 1.7rem }
 h1 { margin: 0; font-size: 1.6rem; font-weight: bold }
-.journeys { min-height: 12rem; overflow-y: auto }
-td .home, td .astray { font-weight: bold }
+.journeys { min-height: 12rem; overflow-y: auto; background: none }
+.journeys :global(:is(table, tr, th, td)) { background: var(--night) }
+.home, .astray { font-weight: bold }
 small { display: block; color: var(--lilac); font-size: 0.75rem; line-height: 1.1 }
 
 @media (max-width: 900px) {

@@ -13,6 +13,8 @@ h1 { margin: 0; font-size: 1.45rem; font-weight: bold; line-height: 1.2; white-s
   white-space: nowrap;
 }
 .tools { display: flex }
+.tools button { width: 2.6rem; height: 2.6rem }
+.tools :global(svg) { width: 1.35rem; height: 1.35rem }
 
 .playfield {
   display: grid;
@@ -57,6 +59,10 @@ h1 { margin: 0; font-size: 1.45rem; font-weight: bold; line-height: 1.2; white-s
 .verdict-on_beat { --jelly: var(--home) }
 .verdict-early, .verdict-late { --jelly: var(--gold) }
 .verdict-against { --jelly: var(--lilac) }
+
+.pause { width: 19rem; text-align: center }
+.pause h2 { font-size: 1.3rem }
+.pause button { width: 100%; min-height: 2.75rem; font-size: 1rem }
 
 @media (max-width: 640px) and (orientation: portrait) {
   .board { flex-wrap: wrap; justify-content: space-between; column-gap: 0.5rem; padding-inline: 1rem }
