@@ -1,15 +1,20 @@
 // The Jelly Castle Express: tap in time with one tower to fling its riders home.
 import widgets/shortcuts { Command }
 import ./game
+import ./sound/band
+import ./sound/speaker { Speaker, WebSpeaker }
 import ./views/closing { Closing }
 import ./views/menu { Menu }
 import ./views/riding { Riding }
 
-type Shortcut = squeeze | pause
+with Speaker = WebSpeaker {}
+
+type Shortcut = squeeze | pause | mute
 
 const riding_commands: List<Command<Shortcut>> = [
   Command { id: Shortcut.squeeze, label: "Squeeze", keys: "space" },
   Command { id: Shortcut.pause, label: "Pause", keys: "escape" },
+  Command { id: Shortcut.mute, label: "Mute", keys: "m" },
 ]
 
 view Page() {
@@ -22,6 +27,7 @@ view Page() {
     match shortcut {
       :squeeze => game.squeeze(event.time_stamp)
       :pause => game.pause()
+      :mute => band.toggle_mute()
     }
   }
 

@@ -105,3 +105,10 @@ test "starting again puts everybody back aboard" {
   tab.click("Start again")
   expect figures(tab) == ["–", "0 of 41", "0"]
 }
+
+test "reloading in the middle of a ride goes back to the menu" {
+  tab = at_first_station()
+  keep_tapping(tab, 1, 1060ms)
+  tab.reload()
+  expect tab.count(css(".departure")) == 5
+}

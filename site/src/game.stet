@@ -7,6 +7,7 @@ import ./rules/records { Records }
 import ./rules/ride { Ride }
 import ./rules/staircases { Staircase }
 import ./rules/sway { ticks_per_second }
+import ./sound/band
 
 const tick_ms = 1000.0 / F64(ticks_per_second)
 const verdict_ticks = 45
@@ -47,12 +48,15 @@ pub fn show_menu() {
 }
 
 pub fn pause() {
-  if @screen == :riding { @screen = :paused }
+  if @screen != :riding { return }
+  @screen = :paused
+  band.hush()
 }
 
 pub fn resume() {
   @latest_ms = none
   @screen = :riding
+  band.wake()
 }
 
 // A squeeze lands when it was made, and not at the next frame.
@@ -61,6 +65,7 @@ pub fn squeeze(time_ms: F64) {
   catch_up(time_ms)
   @verdict = judge_tap(@current).map(((_, judged)) => judged)
   @verdict_tick = @current.clock
+  band.play_tap(@current)
   @current.squeeze()
 }
 
@@ -82,11 +87,14 @@ pub fn catch_up(now_ms: F64) {
     @spare -= 1.0
     tick()
   }
+
+  if @screen == :riding { band.hum_along(@current) }
 }
 
 fn tick() {
   if @screen == :menu and @conductor.taps_now(@current) { @current.squeeze() }
   @current.tick()
+  if @screen == :riding { band.play_tick(@current) }
   if @current.clock - @verdict_tick > verdict_ticks { @verdict = none }
   if @current.phase == :ended {
     if @screen == :riding { finish() }
@@ -96,6 +104,7 @@ fn tick() {
 
 fn finish() {
   @screen = :closing
+  band.hush()
   (staircase, home) = (@current.staircase, @score.home)
   @saved.change(it => it.note(staircase, home))
 }

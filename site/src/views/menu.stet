@@ -24,7 +24,8 @@ pub view Menu() {
         }
       </ol>
       <p class="keys">
-        <KeyCaps keys="space"/>" or a tap squeezes. "<KeyCaps keys="escape"/>" pauses."
+        <KeyCaps keys="space"/>" or a tap squeezes. "<KeyCaps keys="escape"/>" pauses. "
+        <KeyCaps keys="m"/>" mutes."
       </p>
     </section>
     <div class="stage" role="presentation" on.click={game.start(@suggested)}>

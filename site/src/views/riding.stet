@@ -6,6 +6,7 @@ import ../rules/coach { announcement }
 import ../rules/lines { Line }
 import ../rules/staircases { depot }
 import ../rules/sway { ticks_per_second }
+import ../sound/band
 import ./picture { Picture }
 
 fn press(event: PointerEvent) {
@@ -58,6 +59,13 @@ view Board() {
       </div>
     </dl>
     <div class="tools">
+      <button
+        class="icon ghost"
+        aria-label={if band.is_muted { "Unmute" } else { "Mute" }}
+        on.click={band.toggle_mute()}
+      >
+        <Icon name={if band.is_muted { icons.volume_x } else { icons.volume_2 }}/>
+      </button>
       <button class="icon ghost" aria-label="Pause" on.click={game.pause()}>
         <Icon name={icons.pause}/>
       </button>
