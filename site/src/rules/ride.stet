@@ -88,6 +88,11 @@ pub fn Ride.tick(edit self) {
     @passengers[i] == before or (old @phase == :calling and is_at_bell(@castle, before.party.line))
   }
 
+  // Its exit names the station that the castle was really at.
+  claim every i, before in old @passengers {
+    @passengers[i] == before or @passengers[i].exit?.station == old @stop
+  }
+
   @clock += 1
   @phase_ticks += 1
   if @phase == :calling { @swing_towers() } else { @castle.smother() }
