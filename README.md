@@ -43,7 +43,7 @@ if it comes within a quarter of a second of the last.
 ### Every staircase leaves enough time
 
 A stand-in player, the conductor, watches each station for a second and then taps for every wanted
-tower, never twice within 150 ms. It also plays behind the menu.
+tower, never twice within 150 ms. It also plays beside the menu.
 
 - **Proved,** by having the build play all fifteen rides: the conductor gets everybody home on each
   staircase, whether its taps are on the beat, all 50 ms early or all 50 ms late.

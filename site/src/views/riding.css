@@ -65,11 +65,11 @@ h1 { margin: 0; font-size: 1.45rem; font-weight: bold; line-height: 1.2; white-s
 .pause button { width: 100%; min-height: 2.75rem; font-size: 1rem }
 
 @media (max-width: 640px) and (orientation: portrait) {
-  .board { flex-wrap: wrap; justify-content: space-between; column-gap: 0.5rem; padding-inline: 1rem }
-  .stop { flex-basis: 100%; justify-content: space-between; min-height: 2.75rem }
+  .board { display: grid; grid-template-columns: minmax(0, 1fr) auto; column-gap: 0; padding-inline: 0.75rem }
+  .stop { grid-column: span 2; justify-content: space-between; min-height: 2.75rem }
   .lines { flex-direction: column; align-items: end; font-size: 0.75rem }
   h1, .figures dd { font-size: 1.2rem }
-  .figures { gap: 1rem }
+  .figures { gap: 0.75rem; white-space: nowrap }
   .announcement { height: 4rem; font-size: 1rem }
   .controls { grid-template: 4.25rem 5rem / minmax(0, 1fr) }
 }
