@@ -112,3 +112,21 @@ test "reloading in the middle of a ride goes back to the menu" {
   tab.reload()
   expect tab.count(css(".departure")) == 5
 }
+
+test "letting go of the button isn't a second squeeze" {
+  tab = at_first_station()
+  wait(1060ms)
+  tab.hover("Squeeze")
+  tab.pointer_down()
+  expect verdict(tab) == "On the beat!"
+  wait(700ms)
+  tab.pointer_up()
+  expect verdict(tab) == "Squeeze"
+}
+
+test "a tap is judged by when it was made, even between slow frames" {
+  (delay, expected) = each((920ms, "Early"), (1040ms, "On the beat!"), (1200ms, "Late"))
+  tab = at_first_station(frame_rate: 4)
+  keep_tapping(tab, 1, delay)
+  expect verdict(tab) == expected
+}
