@@ -124,7 +124,7 @@ test "letting go of the button isn't a second squeeze" {
   expect verdict(tab) == "Squeeze"
 }
 
-test "a tap is judged by when it was made, even between slow frames" {
+test "the button tells early, on the beat and late apart" {
   (delay, expected) = each((920ms, "Early"), (1040ms, "On the beat!"), (1200ms, "Late"))
   tab = at_first_station(frame_rate: 4)
   keep_tapping(tab, 1, delay)
