@@ -1,5 +1,5 @@
 // One ride down a staircase. Only two things ever happen to it: a tick passes, or it's squeezed.
-import ./castle { Castle, is_no_wider }
+import ./castle { Castle, Tower, is_no_wider }
 import ./lines { Line }
 import ./passengers { Exit, Passenger, line_caught }
 import ./staircases { Staircase, Station }
@@ -25,6 +25,10 @@ pub type Ride {
   pub readonly clock: Int = 0,
 }
   claim every passenger in @passengers { has_true_exit(passenger, @stations) }
+  // No line has two towers.
+  claim every later, tower in @castle.towers {
+    every earlier in 0..later { @castle.towers[earlier].line != tower.line }
+  }
 
 // A party leaves by a line that calls at its station, and by its own line whenever that does.
 spec fn has_true_exit(passenger: Passenger, stations: [Station]) -> Bool {
@@ -48,7 +52,26 @@ pub fn Ride.station(self) -> read Station? { @stations.get(@stop) }
 
 // The parties in a line's tower, starting with the one on the roof, which is the next to be flung.
 pub fn Ride.riding(self, line: Line) -> List<Passenger> {
+  claim result == @passengers.filter(it => it.party.line == line and is_aboard(it, @stop))
+  claim every i, passenger in @passengers {
+    if passenger.party.line == line and is_on_roof(@passengers, i, @stop) {
+      result.first() == passenger
+    }
+  }
+
   @passengers.filter(it => it.is_in_tower(line, @stop))
+}
+
+spec fn is_aboard(passenger: Passenger, stop: Int) -> Bool {
+  passenger.boards_at <= stop and passenger.exit is none
+}
+
+// Whether the party at this index is aboard, with nobody ahead of it in its tower.
+spec fn is_on_roof(passengers: [Passenger], index: Int, stop: Int) -> Bool {
+  passenger = passengers.get(index) else return false
+  is_aboard(passenger, stop) and every ahead in 0..index {
+    passengers[ahead].party.line != passenger.party.line or not is_aboard(passengers[ahead], stop)
+  }
 }
 
 // The lines at this stop whose towers still hold somebody.
@@ -80,17 +103,37 @@ pub fn Ride.tick(edit self) {
   // Nobody appears, vanishes or changes their mind, and where a party got off is never rewritten.
   claim @passengers.size == old @passengers.size
   claim every i, before in old @passengers {
-    @passengers[i].party == before.party and (before.exit is none or @passengers[i] == before)
+    @passengers[i] == Passenger { ..before, exit: @passengers[i].exit }
+      and (before.exit is none or @passengers[i] == before)
   }
 
-  // A party is flung only at a station, and only when its own tower has reached the bell.
+  // At a station, each ring of a bell flings the party on that tower's roof. Nothing else flings
+  // anybody.
   claim every i, before in old @passengers {
-    @passengers[i] == before or (old @phase == :calling and is_at_bell(@castle, before.party.line))
+    (@passengers[i] != before)
+      == (old @phase == :calling
+        and has_rung(@castle.towers, old @castle.towers, before.party.line)
+        and is_on_roof(old @passengers, i, old @stop))
   }
 
-  // Its exit names the station that the castle was really at.
+  // Nobody is flung before they've boarded, and no tower flings two parties at once.
   claim every i, before in old @passengers {
-    @passengers[i] == before or @passengers[i].exit?.station == old @stop
+    @passengers[i] == before or before.boards_at <= old @stop
+  }
+
+  claim every i, one in old @passengers {
+    every j, other in old @passengers {
+      @passengers[i] == one
+        or @passengers[j] == other
+        or i == j
+        or one.party.line != other.party.line
+    }
+  }
+
+  // An exit names the station that the castle was really at, and the time.
+  claim every i, before in old @passengers {
+    @passengers[i] == before
+      or (@passengers[i].exit is some(exit) and exit.station == old @stop and exit.tick == @clock)
   }
 
   @clock += 1
@@ -99,14 +142,23 @@ pub fn Ride.tick(edit self) {
   if @is_phase_over() { @begin_next_phase() }
 }
 
-spec fn is_at_bell(castle: Castle, line: Line) -> Bool {
-  any tower in castle.towers { tower.line == line and tower.sway.lean >= bell_lean }
+// Whether this line's tower has just reached its bell.
+spec fn has_rung(towers: [Tower], before: [Tower], line: Line) -> Bool {
+  any i, tower in towers {
+    tower.line == line and i < before.size and before[i].sway.lean < bell_lean <= tower.sway.lean
+  }
 }
 
 fn Ride.swing_towers(edit self) {
   before = copy @castle.towers
   @castle.tick()
   for i in 0..before.size {
+    invariant every index, passenger in old @passengers {
+      (@passengers[index] != passenger)
+        == (has_rung(@castle.towers[..i], before, passenger.party.line)
+          and is_on_roof(old @passengers, index, @stop))
+    }
+
     tower = @castle.towers[i]
     if tower.sway.has_passed(bell_lean, before[i].sway) { @fling(tower.line) }
   }
