@@ -1,6 +1,6 @@
 // The castle is a row of towers on one body of jelly. A squeeze can't choose among them.
 import ./lines { Line }
-import ./sway { Spring, Sway, energy, full_push, idle_swing }
+import ./sway { Spring, Sway, energy, full_push, idle_swing, ticks_per_second }
 
 // The jelly takes this many ticks to puff back up, so hammering the button gives only feeble
 // pushes.
@@ -16,6 +16,7 @@ pub fn Tower.after_tick(self) -> Tower {
   Tower { line: @line, sway: @sway.after_tick(springs[Int(@line)]) }
 }
 
+// The ticks since the last squeeze, for as long as that matters.
 type Plumpness = Int where 0 <= it <= recovery_ticks
 
 pub type Castle { pub readonly towers: List<Tower>, plumpness: Plumpness = recovery_ticks }
@@ -24,19 +25,15 @@ pub fn Castle.new(lines: [Line]) -> Castle { Castle { towers: lines.map(line => 
 
 // The push that a squeeze would give just now.
 pub fn Castle.push(self) -> Int {
+  // It's a full one, unless the last was under a quarter of a second ago.
   claim 0 <= result <= full_push
+  claim (result == full_push) == (4 * @plumpness >= ticks_per_second)
 
   full_push * @plumpness / recovery_ticks
 }
 
 pub fn Castle.squeeze(edit self) {
-  // Every tower gets the very same push.
-  claim @towers.size == old @towers.size
-  claim every i, before in old @towers {
-    @towers[i].line == before.line
-      and @towers[i].sway.lean == before.sway.lean
-      and @towers[i].sway.speed == before.sway.speed + old @push()
-  }
+  claim is_squeezed_once(self, old self)
 
   push = @push()
   @towers = @towers.map(tower => Tower { ..tower, sway: tower.sway.pushed(push) })
@@ -45,6 +42,7 @@ pub fn Castle.squeeze(edit self) {
 
 pub fn Castle.tick(edit self) {
   claim is_no_wider(self, old self)
+  claim has_swung_freely(self, old self)
 
   @towers = @towers.map(tower => tower.after_tick())
   @plumpness = min(@plumpness + 1, recovery_ticks)
@@ -60,7 +58,7 @@ pub fn Castle.smother(edit self) {
 
 // A landing jolts every tower alike, so no station depends on how the last one went.
 pub fn Castle.land(edit self) {
-  claim every tower in @towers { tower.sway == Sway { lean: 0, speed: idle_swing } }
+  claim has_just_landed(self)
 
   @towers = @towers.map(tower => Tower { ..tower, sway: Sway { speed: idle_swing } })
   @plumpness = recovery_ticks
@@ -71,4 +69,28 @@ pub spec fn is_no_wider(castle: Castle, before: Castle) -> Bool {
   castle.towers.size == before.towers.size and every i, tower in castle.towers {
     tower.line == before.towers[i].line and energy(tower.sway) <= energy(before.towers[i].sway)
   }
+}
+
+// Whether every tower has had the very same push, just once, and the jelly has been left flat.
+pub spec fn is_squeezed_once(castle: Castle, before: Castle) -> Bool {
+  castle.plumpness == 0
+    and castle.towers.size == before.towers.size
+    and every i, tower in castle.towers {
+      tower.line == before.towers[i].line
+        and tower.sway.lean == before.towers[i].sway.lean
+        and tower.sway.speed == before.towers[i].sway.speed + before.push()
+    }
+}
+
+// Whether one tick has passed, in which nothing but its own spring moved each tower.
+pub spec fn has_swung_freely(castle: Castle, before: Castle) -> Bool {
+  castle.plumpness == min(before.plumpness + 1, recovery_ticks)
+    and castle.towers.size == before.towers.size
+    and every i, tower in castle.towers { tower == before.towers[i].after_tick() }
+}
+
+// Whether every tower is setting off on the same idle swing, with a full push to come.
+pub spec fn has_just_landed(castle: Castle) -> Bool {
+  castle.push() == full_push
+    and every tower in castle.towers { tower.sway == Sway { lean: 0, speed: idle_swing } }
 }

@@ -1,5 +1,5 @@
 // One ride down a staircase. Only two things ever happen to it: a tick passes, or it's squeezed.
-import ./castle { Castle, Tower, is_no_wider }
+import ./castle { Castle, Tower, has_just_landed, has_swung_freely, is_no_wider, is_squeezed_once }
 import ./lines { Line }
 import ./passengers { Exit, Passenger, line_caught }
 import ./staircases { Staircase, Station }
@@ -90,7 +90,8 @@ pub fn Ride.ticks_left(self) -> Int {
 }
 
 pub fn Ride.squeeze(edit self) {
-  // A squeeze acts only through the jelly.
+  // The castle gets one squeeze, however well it was timed, and nothing else changes.
+  claim is_squeezed_once(@castle, old @castle)
   claim identical(self, Ride { ..old self, castle: @castle })
 
   @castle.squeeze()
@@ -98,7 +99,14 @@ pub fn Ride.squeeze(edit self) {
 
 pub fn Ride.tick(edit self) {
   // Apart from the jolt of a landing, time alone never widens a swing.
-  claim is_no_wider(@castle, old @castle) or (old @phase == :flopping and @phase == :calling)
+  claim if old @phase == :flopping and @phase == :calling {
+    has_just_landed(@castle)
+  } else {
+    is_no_wider(@castle, old @castle)
+  }
+
+  // At a station no tower is helped or held back, whether it's wanted there or not.
+  claim if old @phase == :calling { has_swung_freely(@castle, old @castle) }
 
   // Nobody appears, vanishes or changes their mind, and where a party got off is never rewritten.
   claim @passengers.size == old @passengers.size
