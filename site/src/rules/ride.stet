@@ -144,10 +144,41 @@ pub fn Ride.tick(edit self) {
       or (@passengers[i].exit is some(exit) and exit.station == old @stop and exit.tick == @clock)
   }
 
+  // The doors close when the timetable's seconds are up, or once nobody aboard wants this station.
+  claim if old @phase == :calling {
+    is_time_up = old @phase_ticks + 1 >= @staircase.seconds * ticks_per_second
+    @phase == if is_time_up or not has_somebody_to_set_down(self) { :leaving } else { :calling }
+  }
+
+  // A phase's ticks are counted from its start, and the route never changes.
+  claim @clock == old @clock + 1
+  claim @phase_ticks == if @phase == old @phase { old @phase_ticks + 1 } else { 0 }
+  claim @staircase == old @staircase and @stations == old @stations
+
+  // No station is skipped, and the ride ends only past the last one.
+  claim if @phase == old @phase {
+    @stop == old @stop
+  } else {
+    match old @phase {
+      :flopping => @stop == old @stop
+        and @phase == if @stop < @stations.size { :calling } else { :ended }
+      :calling => @stop == old @stop and @phase == :leaving
+      :leaving => @stop == old @stop + 1 and @phase == :flopping
+      :ended => false
+    }
+  }
+
   @clock += 1
   @phase_ticks += 1
   if @phase == :calling { @swing_towers() } else { @castle.smother() }
   if @is_phase_over() { @begin_next_phase() }
+}
+
+spec fn has_somebody_to_set_down(ride: Ride) -> Bool {
+  station = ride.stations.get(ride.stop) else return false
+  any passenger in ride.passengers {
+    is_aboard(passenger, ride.stop) and station.lines.has(passenger.party.line)
+  }
 }
 
 // Whether this line's tower has just reached its bell.
