@@ -1,21 +1,32 @@
 // A stand-in for a player. The conductor has only what a player has, which is the sight of the
 // towers and one button, and shows that every staircase leaves enough time.
 import ./ride { Ride }
+import ./sway { ticks_per_second }
 
-// The conductor watches for a second at each station before joining in, and has an ordinary thumb.
-const watching_ticks = 100
+// The conductor has an ordinary thumb.
 const fewest_ticks_between_taps = 15
 
-pub type Conductor { last_leans: List<Int> = [], planned_taps: List<Int> = [], last_tap: Int = 0 }
+pub type Conductor { watching_ticks: Int, last_leans: List<Int> = [], planned_taps: List<Int> = [], last_tap: Int = 0 }
 
-pub fn Conductor.new() -> Conductor { Conductor {} }
+// The conductor watches for this long at each station before joining in.
+pub fn Conductor.new(watching_ticks: Int = ticks_per_second) -> Conductor {
+  claim result.watching_ticks == watching_ticks
+
+  Conductor { watching_ticks }
+}
 
 // Ask this once before each tick. Any tap that's planned now misses its beat by `lateness` ticks.
 pub fn Conductor.taps_now(edit self, ride: Ride, lateness: Int = 0) -> Bool {
+  // It never taps while it should be watching, nor twice within 150 ms.
+  claim if result { ride.phase == :calling and ride.phase_ticks >= @watching_ticks }
+  claim if result { 1000 * (ride.clock - old @last_tap) >= 150 * ticks_per_second }
+  claim @last_tap == if result { ride.clock } else { old @last_tap }
+  claim @watching_ticks == old @watching_ticks
+
   @plan_taps(ride, lateness)
   if not @planned_taps.has(ride.clock) { return false }
   @planned_taps.retain(tick => tick > ride.clock)
-  if ride.phase != :calling or ride.phase_ticks < watching_ticks { return false }
+  if ride.phase != :calling or ride.phase_ticks < @watching_ticks { return false }
   if ride.clock - @last_tap < fewest_ticks_between_taps { return false }
   @last_tap = ride.clock
   true

@@ -5,21 +5,27 @@ import ./passengers { tally }
 import ./ride { Ride }
 import ./staircases { Staircase }
 
-fn gets_everybody_home(staircase: Staircase, lateness: Int) -> Bool {
-  var ride = Ride(staircase), conductor = Conductor()
+// The ride as it ends, when the conductor watches for this long and misses every beat by this much.
+fn conducted_ride(staircase: Staircase, watching_ticks: Int, lateness: Int) -> Ride {
+  var ride = Ride(staircase), conductor = Conductor(watching_ticks: watching_ticks)
   while ride.phase != :ended {
     if conductor.taps_now(ride, lateness: lateness) { ride.squeeze() }
     ride.tick()
   }
 
+  ride
+}
+
+fn is_everybody_home(ride: Ride) -> Bool {
   counted = tally(ride.passengers)
   counted.home > 0 and counted.home == counted.total()
 }
 
 // The build plays these rides in full, with the game's own rules.
 const is_every_ride_won: Bool = Staircase.all.all(staircase => {
-  [-5, 0, 5].all(lateness => gets_everybody_home(staircase, lateness))
+  [-5, 0, 5].all(lateness => is_everybody_home(conducted_ride(staircase, 100, lateness)))
 })
 
-// Everybody gets home whether the taps are on the beat, or are all 50 ms early or 50 ms late.
+// After watching for exactly a second, the conductor gets everybody home, whether its taps are on
+// the beat, or are all 50 ms early or 50 ms late. Other waits are only tested.
 pub proof fn every_staircase_leaves_enough_time() { claim is_every_ride_won }

@@ -16,6 +16,29 @@ test "a hand that shakes by up to 60 ms still gets everybody home" {
   expect ride.passengers.all(it => it.fate() == :home)
 }
 
+test "any wait of up to 1.25 s will do, with every tap the same 50 ms or less off the beat" {
+  set_time_limit(2m)
+  (staircase, lateness) = (Staircase.all[each(0..5)], each(-5..6))
+  for watching_ticks in 0..=125 {
+    expect is_everybody_home(conducted_ride(staircase, watching_ticks, lateness))
+  }
+}
+
+test "the first four staircases leave time to watch for five seconds" {
+  set_time_limit(2m)
+  (staircase, lateness) = (Staircase.all[each(0..4)], each(-5, 0, 5))
+  for watching_ticks in 125..=500 by 5 {
+    expect is_everybody_home(conducted_ride(staircase, watching_ticks, lateness))
+  }
+}
+
+// README.md gives this as the place where the promise of enough time stops.
+test "on the last staircase, a wait of 1.5 s leaves Punch and Judy aboard" {
+  missing = conducted_ride(:midnight, 150, 0).passengers.filter(it => it.fate() != :home)
+  expect missing.map(it => it.party.name) == ["Punch and Judy"]
+  expect missing[0].fate() == :aboard
+}
+
 test "tapping without looking sends riders astray, and gets fewer than half of them home" {
   staircase = Staircase.all[each(0..5)]
   var home = 0, astray = 0, total = 0, rng = random.new(1)
