@@ -1,3 +1,6 @@
+import ../rules/conductor { Conductor }
+import ../rules/staircases { Staircase }
+
 test "a slower tower is a taller one" {
   ride = Ride(:bombe)
   for i in 1..Line.all.size {
@@ -15,6 +18,41 @@ test "a lollipop moves the way that its tower leans, and even an idle sway moves
   }
 
   expect spine(ride, line, 0.25).lollipop().x - spine(ride, line, -0.25).lollipop().x > 30.0
+}
+
+test "left alone, every tower is drawn on a sine wave of its own period, between ticks too" {
+  var ride = Ride(:midnight)
+  while ride.phase != :calling { ride.tick() }
+  expect ride.castle.towers.map(it => it.line) == Line.all
+  for tick in 0..300 {
+    for tower in ride.castle.towers {
+      for spare in [0.0, 0.5, 0.9] {
+        angle = tau * (F64(tick) + spare) / F64(tower.line.period)
+        expect Frame { ride, spare }.tilt(tower).is_near(0.25 * angle.sin(), 0.002)
+      }
+    }
+
+    ride.tick()
+  }
+}
+
+test "all through a ride each tower is drawn at its own lean, and meets its bell as it flings" {
+  var ride = Ride(Staircase.all[each(0..5)]), conductor = Conductor(), flings = 0
+  while ride.phase != :ended {
+    if conductor.taps_now(ride) { ride.squeeze() }
+    tilts_before = ride.castle.towers.map(tower => Frame { ride }.tilt(tower))
+    ride.tick()
+    for i, tower in ride.castle.towers {
+      tilt = Frame { ride }.tilt(tower)
+      expect tilt == F64(tower.sway.lean) / 4_000_000.0
+      if ride.passengers.any(it => it.party.line == tower.line and it.exit?.tick == ride.clock) {
+        expect tilts_before[i] < 1.0 <= tilt
+        flings += 1
+      }
+    }
+  }
+
+  expect flings == ride.passengers.size
 }
 
 test "neither the castle nor the camera ever jumps" {
