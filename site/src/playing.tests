@@ -1,5 +1,5 @@
 // What the page tests share.
-import test_tabs { BrowserTab, css, open_tab, role, wait }
+import test_tabs { BrowserTab, TestColor, css, open_tab, role, wait }
 import ./rules/conductor { Conductor }
 import ./rules/ride { Ride }
 import ./rules/staircases { Staircase }
@@ -25,6 +25,12 @@ pub fn figures(tab: BrowserTab) -> List<Text> { tab.texts(css(".figures dd")) }
 
 pub fn announced(tab: BrowserTab) -> Text { tab.texts(role(:status)).join("") }
 
+// Whether a pixel has this color, which is written as in CSS, give or take some rounding.
+pub fn is_color(pixel: TestColor, color: Int) -> Bool {
+  differences = [pixel.r - (color >> 16), pixel.g - ((color >> 8) & 0xff), pixel.b - (color & 0xff)]
+  pixel.a == 255 and differences.all(it => it.abs() <= 8)
+}
+
 pub fn sit_out_the_ride(tab: BrowserTab) {
   tab.set_frame_rate(4)
   while tab.count(css(".map")) == 0 { wait(1s) }
@@ -42,20 +48,41 @@ pub fn after_a_mixed_ride() -> BrowserTab {
   tab
 }
 
-// Starts a staircase from the menu, and presses Space whenever the conductor would, until this
-// stop.
-pub fn play_well(tab: BrowserTab, staircase: Staircase, last_tick: Int = 100_000) {
-  tab.click(css(".departure", showing: staircase.title))
-  wait(20ms)
-  tab.set_frame_rate(4)
-  var ride = Ride(staircase), conductor = Conductor(), last_tap = 0
-  while ride.phase != :ended and ride.clock < last_tick {
-    if conductor.taps_now(ride) {
-      keep_tapping(tab, 1, 10ms * (ride.clock - last_tap))
-      last_tap = ride.clock
-      ride.squeeze()
-    }
+// A ride that a test plays in step with the page's, to know what the page should be showing.
+pub type Twin { pub readonly tab: BrowserTab, pub readonly ride: Ride, page_clock: Int = 0 }
 
-    ride.tick()
+// Starts a staircase from the menu.
+pub fn Twin.new(tab: BrowserTab, staircase: Staircase) -> Twin {
+  tab.set_frame_rate(4)
+  tab.click(css(".departure", showing: staircase.title))
+  Twin { tab, ride: Ride(staircase) }
+}
+
+// The page falls behind, until the next `squeeze` or `let_page_catch_up`.
+pub fn Twin.tick(edit self) { @ride.tick() }
+
+pub fn Twin.let_page_catch_up(edit self) {
+  wait(10ms * (@ride.clock - @page_clock))
+  @page_clock = @ride.clock
+}
+
+pub fn Twin.squeeze(edit self) {
+  @let_page_catch_up()
+  @tab.press("space")
+  @ride.squeeze()
+}
+
+// Waits, with no taps, until the castle has been at this stop for this many ticks.
+pub fn Twin.wait_until(edit self, stop: Int, ticks: Int) {
+  while @ride.stop < stop or @ride.phase != :calling or @ride.phase_ticks < ticks { @tick() }
+  @let_page_catch_up()
+}
+
+// Starts a staircase from the menu, and presses Space whenever the conductor would.
+pub fn play_well(tab: BrowserTab, staircase: Staircase) {
+  var twin = Twin(tab, staircase), conductor = Conductor()
+  while twin.ride.phase != :ended {
+    if conductor.taps_now(twin.ride) { twin.squeeze() }
+    twin.tick()
   }
 }

@@ -14,36 +14,66 @@ import ./point { Point, at }
 import ./riders { Mood, draw_party }
 
 pub fn draw_castle(pen: Pen, frame: Frame) {
-  pose = frame.castle_pose()
-
-  // The castle looks pinched for as long as its next squeeze would be a weak one.
-  recovered = F64(frame.ride.castle.push()) / F64(full_push)
-  stretch = pose.stretch + 0.05 * (pi * recovered.sqrt()).sin()
-  placed(pen, pose.origin - at(0.0, 9.0), pose.angle, 1.0, () => {
-    pen.scale(1.0 - 0.7 * pose.stretch, 1.0 + stretch)
+  on_castle(pen, frame, () => {
     draw_towers(pen, frame)
-    pen.scale(1.0 - 1.6 * (stretch - pose.stretch), 1.0)
+    pen.scale(1.0 - 1.6 * pinch(frame.ride), 1.0)
     draw_body(pen)
-    draw_face(pen, is_squeezed: recovered < 0.8 or frame.seconds().floor_mod(3.7) > 3.58)
+    draw_face(
+      pen,
+      is_squeezed: recovered(frame.ride) < 0.8 or frame.seconds().floor_mod(3.7) > 3.58,
+    )
   })
 }
 
-// The towers to tap for are drawn last, and with bigger lollipops, so that no neighbor hides them.
-fn draw_towers(pen: Pen, frame: Frame) {
-  wanted = frame.ride.station()?.lines else []
-  towers = frame.ride.castle.towers
-  for tower in towers.filter(it => not wanted.has(it.line)) { draw_tower(pen, frame, tower, 10.0) }
-  draw_gauges(pen, frame)
-  for tower in towers.filter(it => wanted.has(it.line)) { draw_tower(pen, frame, tower, 15.0) }
+// The lollipops to tap by are bigger than the others, and go in front of everything.
+pub fn draw_wanted_lollipops(pen: Pen, frame: Frame) {
+  on_castle(pen, frame, () => {
+    for tower in frame.ride.castle.towers {
+      if is_called_for(frame.ride, tower) { draw_lollipop(pen, frame, tower, 15.0) }
+    }
+  })
 }
 
-fn draw_tower(pen: Pen, frame: Frame, tower: Tower, lollipop_radius: F64) {
+// Draws something that hops, splats and stretches with the castle.
+fn on_castle(pen: Pen, frame: Frame, draw: fn()) {
+  pose = frame.castle_pose()
+  placed(pen, pose.origin - at(0.0, 9.0), pose.angle, 1.0, () => {
+    pen.scale(1.0 - 0.7 * pose.stretch, 1.0 + pose.stretch + pinch(frame.ride))
+    draw()
+  })
+}
+
+fn recovered(ride: Ride) -> F64 { F64(ride.castle.push()) / F64(full_push) }
+
+// The castle looks pinched for as long as its next squeeze would be a weak one.
+fn pinch(ride: Ride) -> F64 { 0.05 * (pi * recovered(ride).sqrt()).sin() }
+
+fn is_called_for(ride: Ride, tower: Tower) -> Bool {
+  ride.station() is some(station) and station.lines.has(tower.line)
+}
+
+// The towers to tap for are drawn last, so that no neighbor hides them.
+fn draw_towers(pen: Pen, frame: Frame) {
+  towers = frame.ride.castle.towers
+  for tower in towers.filter(it => not is_called_for(frame.ride, it)) {
+    draw_tower(pen, frame, tower)
+    draw_lollipop(pen, frame, tower, 10.0)
+  }
+
+  draw_gauges(pen, frame)
+  for tower in towers.filter(it => is_called_for(frame.ride, it)) { draw_tower(pen, frame, tower) }
+}
+
+fn draw_lollipop(pen: Pen, frame: Frame, tower: Tower, radius: F64) {
+  line_badge(pen, tower.line, spine(frame.ride, tower.line, frame.tilt(tower)).lollipop(), radius)
+}
+
+fn draw_tower(pen: Pen, frame: Frame, tower: Tower) {
   curve = spine(frame.ride, tower.line, frame.tilt(tower))
   draw_wall(pen, tower.line, curve)
   polyline(pen, [curve.point(1.0), curve.lollipop()], 3.0, paper)
   draw_passengers(pen, frame, tower, curve)
   placed(pen, curve.point(1.0), curve.bend, 1.0, () => draw_roof(pen, tower.line))
-  line_badge(pen, tower.line, curve.lollipop(), lollipop_radius)
 }
 
 // One side of a tower, with the ribs that its mould left. `side` is -1 for the left and 1 for the

@@ -2,7 +2,7 @@
 import browser
 import ./brush { Pen, fit_canvas, placed }
 import ./flings { draw_flung_riders, draw_streamers }
-import ./jelly { draw_castle }
+import ./jelly { draw_castle, draw_wanted_lollipops }
 import ./layout { Frame }
 import ./point { at }
 import ./sky { draw_sky }
@@ -23,5 +23,6 @@ pub fn draw_stage(pen: Pen, frame: Frame) {
     draw_streamers(pen, frame)
     draw_castle(pen, frame)
     draw_flung_riders(pen, frame)
+    draw_wanted_lollipops(pen, frame)
   })
 }

@@ -1,6 +1,10 @@
 // These read the canvases back.
-import test_tabs { BrowserTab, TestColor, css, wait }
-import ../playing { at_first_station, figures }
+import math { tau }
+import test_tabs { BoundingBox, BrowserTab, TestColor, css, open_tab, wait }
+import ../playing { Twin, announced, at_first_station, figures, is_color }
+import ../rules/conductor { Conductor }
+import ../rules/lines { Line }
+import ./point { Point, upward }
 
 with test_tabs
 
@@ -8,15 +12,24 @@ fn is_blueberry(color: TestColor) -> Bool {
   color.b > 220 and 150 < color.g < 210 and color.r < 120
 }
 
+type Stage { tab: BrowserTab, box: BoundingBox }
+
+fn Stage.new(tab: BrowserTab) -> Stage { Stage { tab, box: tab.bounding_box(css(".stage")) } }
+
+// The color at `x` to the right of the castle's middle, and `y` above the landing.
+fn Stage.color_at(self, spot: Point) -> TestColor {
+  middle = at(@box.width, @box.height) / 2.0
+  pixel = middle + at(spot.x - 138.0, 190.0 - spot.y) * @box.height / 630.0
+  @tab.color_at(css(".stage"), pixel.x, pixel.y)
+}
+
 // The color this far from the middle of Blueberry's hoop, which is 390 above the landing.
 fn near_hoop(tab: BrowserTab, right: F64, up: F64) -> TestColor {
-  stage = tab.bounding_box(css(".stage"))
-  scale = stage.height / 630.0
-  (x, y) = (stage.width / 2.0 + (right - 138.0) * scale, stage.height / 2.0 - (200.0 + up) * scale)
-  tab.color_at(css(".stage"), x, y)
+  Stage(tab).color_at(at(right, 390.0 + up))
 }
 
 test "the lollipop is right of its hoop after a quarter of a sway, and left after three" {
+  set_time_limit(3m)
   tab = at_first_station(frame_rate: 25)
   wait(1060ms + 265ms)
   expect is_blueberry(near_hoop(tab, 33.0, 0.0)) and not is_blueberry(near_hoop(tab, -33.0, 0.0))
@@ -25,6 +38,7 @@ test "the lollipop is right of its hoop after a quarter of a sway, and left afte
 }
 
 test "a bead is in the strip's hoop on the beat, with the next one a sway behind it" {
+  set_time_limit(3m)
   tab = at_first_station(frame_rate: 50)
   wait(1060ms)
   for x in [60.0, 219.0] { expect is_blueberry(tab.color_at(css(".beats"), x, 42.0)) }
@@ -47,4 +61,131 @@ test "someone who only watches the hoop, and taps when it lights up, gets its ri
   }
 
   expect figures(tab)[1..] == ["10 of 41", "0"]
+}
+
+// A castle of five towers, measured by hand, so that these tests share nothing with the drawing.
+table foot_and_height(line: Line) -> (F64, F64) {
+  :raspberry => (-188.0, 256.0)
+  :blueberry => (-94.0, 199.0)
+  :lemon     => (0.0, 155.0)
+  :grape     => (94.0, 124.0)
+  :mint      => (188.0, 94.0)
+}
+
+table badge_color(line: Line) -> Int {
+  :raspberry => 0xf65a89
+  :blueberry => 0x5abbf6
+  :lemon     => 0xf6d55a
+  :grape     => 0xb35af6
+  :mint      => 0x5af6a8
+}
+
+// Where a lollipop belongs, found by walking up its bent tower in short straight pieces.
+fn lollipop_spot(line: Line, tilt: F64) -> Point {
+  (foot, height) = foot_and_height(line)
+  bend = 0.55 * tilt
+  var spot = at(foot, 113.0)
+  for piece in 0..20 {
+    angle = bend * (F64(piece) + 0.5) / 20.0
+    spot += at(angle.sin(), angle.cos()) * height / 20.0
+  }
+
+  spot + at(bend.sin(), bend.cos()) * 78.0
+}
+
+// Whether a line's badge is centered here, to within a few pixels. Its letter hides some of it.
+fn is_badge(line: Line, center: Point, radius: F64, color_at: fn(Point) -> TestColor) -> Bool {
+  rim = List.filled_by(12, i => upward(tau * F64(i) / 12.0))
+  rim.count(way => is_color(color_at(center + way * 0.75 * radius), badge_color(line))) >= 8
+}
+
+test "all five lollipops sway at their own rates, whether they're wanted or not" {
+  set_time_limit(3m)
+  var twin = Twin(open_tab("/"), :parfait)
+  stage = Stage(twin.tab)
+  for tick in 100..240 by 20 {
+    twin.wait_until(0, tick)
+    for line in Line.all {
+      spot = lollipop_spot(line, 0.25 * (tau * F64(tick) / F64(line.period)).sin())
+      radius = if line == :mint { 15.0 } else { 10.0 }
+      expect is_badge(line, spot, radius, it => stage.color_at(it))
+    }
+  }
+}
+
+test "every line gets a bell, a hoop that lights on its beat, and its own lane of beads" {
+  set_time_limit(3m)
+  tab = open_tab("/")
+  var twin = Twin(tab, :midnight)
+  stage = Stage(tab)
+  first_calls = [
+    (0, 0, Line.blueberry),
+    (0, 1, :grape),
+    (1, 0, :raspberry),
+    (1, 1, :lemon),
+    (2, 1, :mint),
+  ]
+  for (stop, lane, line) in first_calls {
+    (hoop, bell) = (lollipop_spot(line, 0.0), lollipop_spot(line, 1.0) + at(24.0, -12.0))
+    beat = line.period * (2 + 3 * lane)
+    for tick in [beat, beat + line.period / 2] {
+      twin.wait_until(stop, tick)
+      expect is_color(stage.color_at(bell), 0xffd45e)
+      expect is_color(stage.color_at(hoop + at(0.0, 21.0)), 0xffffff)
+      expect (stage.color_at(hoop + at(0.0, 30.0)).g > 100) == (tick == beat)
+
+      // The bead for the next beat comes toward the strip's hoop at 1.5 pixels a tick.
+      bead = at(60.0 + 1.5 * F64(beat + line.period - tick), 17.0 + 34.0 * F64(lane))
+      expect is_badge(line, bead, 12.0, it => tab.color_at(css(".beats"), it.x, it.y))
+    }
+  }
+}
+
+test "each tower's lollipop is at its bell whenever it flings a party" {
+  set_time_limit(5m)
+  var twin = Twin(open_tab("/"), :midnight), conductor = Conductor(), seen = Set<Line>()
+  stage = Stage(twin.tab)
+  while twin.ride.stop < 3 {
+    if conductor.taps_now(twin.ride) { twin.squeeze() }
+    twin.tick()
+    for flung in twin.ride.passengers.filter(it => it.exit?.tick == twin.ride.clock) {
+      twin.let_page_catch_up()
+      line = flung.party.line
+      spot = lollipop_spot(line, twin.ride.castle.towers[Int(line)].sway.tilt())
+      expect spot.distance(lollipop_spot(line, 1.0)) < 10.0
+
+      // A recent squeeze makes the castle up to 5% taller.
+      expect [1.0, 1.01, 1.02, 1.03, 1.04, 1.05].any(stretch => {
+        is_badge(line, at(spot.x, spot.y * stretch), 15.0, it => stage.color_at(it))
+      })
+
+      seen.add(line)
+    }
+  }
+
+  expect seen.size == 5
+}
+
+// Only the brass band has red hats, and on Trifle Steps, Lemon's roof is 268 above the landing.
+fn is_band_on_roof(stage: Stage) -> Bool {
+  List
+    .filled_by(40, i => at(100.0 + 2.0 * F64(i), 304.0))
+    .any(it => is_color(stage.color_at(it), 0xe5344f))
+}
+
+test "the party that's drawn on the roof is the one that's flung" {
+  set_time_limit(3m)
+  var twin = Twin(open_tab("/"), :trifle)
+  stage = Stage(twin.tab)
+  twin.wait_until(0, 86)
+  expect is_band_on_roof(stage)
+  for beat in 1..=4 {
+    twin.wait_until(0, 86 * beat)
+    twin.squeeze()
+  }
+
+  // By the time that the tower is upright again, the band has flown clear of it.
+  twin.wait_until(0, 86 * 5)
+  expect announced(twin.tab) == "Oh no! You sent the brass band to the Airport."
+  expect not is_band_on_roof(stage)
 }

@@ -6,7 +6,12 @@ import ./sway { ticks_per_second }
 // The conductor has an ordinary thumb.
 const fewest_ticks_between_taps = 15
 
-pub type Conductor { watching_ticks: Int, last_leans: List<Int> = [], planned_taps: List<Int> = [], last_tap: Int = 0 }
+pub type Conductor {
+  watching_ticks: Int,
+  last_leans: List<Int> = [],
+  planned_taps: List<Int> = [],
+  last_tap: Int = 0,
+}
 
 // The conductor watches for this long at each station before joining in.
 pub fn Conductor.new(watching_ticks: Int = ticks_per_second) -> Conductor {
@@ -18,8 +23,14 @@ pub fn Conductor.new(watching_ticks: Int = ticks_per_second) -> Conductor {
 // Ask this once before each tick. Any tap that's planned now misses its beat by `lateness` ticks.
 pub fn Conductor.taps_now(edit self, ride: Ride, lateness: Int = 0) -> Bool {
   // It never taps while it should be watching, nor twice within 150 ms.
-  claim if result { ride.phase == :calling and ride.phase_ticks >= @watching_ticks }
-  claim if result { 1000 * (ride.clock - old @last_tap) >= 150 * ticks_per_second }
+  claim if result {
+    ride.phase == :calling and ride.phase_ticks >= @watching_ticks
+  }
+
+  claim if result {
+    1000 * (ride.clock - old @last_tap) >= 150 * ticks_per_second
+  }
+
   claim @last_tap == if result { ride.clock } else { old @last_tap }
   claim @watching_ticks == old @watching_ticks
 
