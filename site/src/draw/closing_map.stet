@@ -1,6 +1,6 @@
 // Draws the closing map, on which every rider travels to the place where they really ended up.
 import browser
-import ../rules/outcome { Destination, arrivals }
+import ../rules/outcome { Destination, arrivals, destinations }
 import ../rules/passengers { Tally, tally }
 import ../rules/ride { Ride }
 import ./brush {
@@ -20,8 +20,7 @@ pub fn draw_closing_map(pen: Pen, frame: Frame) {
   scale = min(size.x / map_size.x, size.y / map_size.y)
   draw_grid(pen, at(0.0, 0.0), size, 28.0)
 
-  places =
-    frame.ride.staircase.lines().map(line => Destination.terminus(line)) + [Destination.depot]
+  places = destinations(frame.ride)
   placed(pen, (size - map_size * scale) / 2.0, 0.0, scale, () => {
     draw_network(pen, frame.ride)
     for place in places { draw_destination(pen, frame.ride, place) }

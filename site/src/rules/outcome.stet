@@ -1,6 +1,7 @@
 // How a ride turned out, as the closing map tells it.
 import ./lines { Line }
-import ./passengers { Passenger, Tally }
+import ./passengers { Passenger, Tally, tally }
+import ./ride { Ride }
 import ./staircases { depot }
 
 pub type Destination = terminus(Line) | depot
@@ -16,6 +17,20 @@ pub fn destination_of(passenger: Passenger) -> Destination {
   if passenger.exit is some(exit) { :terminus(exit.line) } else { :depot }
 }
 
+// The places that the closing map shows.
+pub fn destinations(ride: Ride) -> List<Destination> {
+  // Nobody ends up off the map, and no place is on it twice.
+  claim every passenger in ride.passengers {
+    result.has(if passenger.exit is some(exit) { :terminus(exit.line) } else { :depot })
+  }
+
+  claim every later, place in result {
+    every earlier in 0..later { result[earlier] != place }
+  }
+
+  ride.staircase.lines().map(line => Destination.terminus(line)) + [Destination.depot]
+}
+
 pub fn arrivals(passengers: [Passenger], place: Destination) -> List<Passenger> {
   // A party is listed at the end of the line that it really caught, and nowhere else.
   claim every passenger in passengers {
@@ -26,6 +41,11 @@ pub fn arrivals(passengers: [Passenger], place: Destination) -> List<Passenger> 
   }
 
   claim every passenger in result { passengers.has(passenger) }
+
+  // Nobody is listed twice.
+  claim every passenger in result {
+    result.count(it => it == passenger) == passengers.count(it => it == passenger)
+  }
 
   passengers.filter(it => destination_of(it) == place)
 }
@@ -39,12 +59,17 @@ pub fn stars(home: Int, total: Int) -> Stars {
   if 3 * home >= 2 * total { 2 } else if 3 * home >= total { 1 } else { 0 }
 }
 
-pub fn headline(tally: Tally) -> Text {
-  match stars(tally.home, tally.total()) {
+pub proof fn three_stars_mean_everybody_home(passengers: [Passenger]) {
+  claim (stars(tally(passengers).home, tally(passengers).total()) == 3)
+    == every passenger in passengers { passenger.exit?.line == passenger.party.line }
+}
+
+pub fn headline(score: Tally) -> Text {
+  match stars(score.home, score.total()) {
     3 => "Everybody home!"
     2 => "A good service, mostly"
     1 => "Minor wobbles on all lines"
-    else => if tally.astray > tally.aboard {
+    else => if score.astray > score.aboard {
       "A mystery tour"
     } else {
       "A cold night in the {depot}"

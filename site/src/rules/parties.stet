@@ -4,7 +4,7 @@ import ./lines { Line }
 pub type Costume = party_hat | top_hat | cap | crown | ears | feelers | horn
 
 // `line` is the one that the party wants, and so the tower that it rides in.
-pub data Party { name: Text, riders: Int, costume: Costume, line: Line }
+pub data Party { name: Text, riders: Int, costume: Costume, line: Line } where riders > 0
 
 // The parties that want a line, in the order that they board.
 pub fn parties_for(line: Line) -> List<Party> {

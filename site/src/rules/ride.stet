@@ -24,6 +24,7 @@ pub type Ride {
   pub readonly phase_ticks: Int = 0,
   pub readonly clock: Int = 0,
 }
+  claim @stations == @staircase.stations()
   claim every passenger in @passengers { has_true_exit(passenger, @stations) }
   // No line has two towers.
   claim every later, tower in @castle.towers {
@@ -39,6 +40,11 @@ spec fn has_true_exit(passenger: Passenger, stations: [Station]) -> Bool {
 }
 
 pub fn Ride.new(staircase: Staircase) -> Ride {
+  // Every party that's booked sets off, and none has got anywhere yet.
+  claim result.passengers.map(it => (it.party, it.boards_at)) == staircase.bookings()
+  claim every passenger in result.passengers { passenger.exit is none }
+  claim result.stop == 0 and result.phase == :flopping
+
   Ride {
     staircase,
     stations: staircase.stations(),
