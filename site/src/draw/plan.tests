@@ -1,15 +1,42 @@
+import ../rules/outcome { destinations }
 import ../rules/passengers { tally }
 import ../rules/staircases { Staircase }
 
 test "every rider has a place on the map, even if they all end up together" {
   ride = Ride(Staircase.all[each(0..5)])
-  for place in ride.staircase.lines().map(line => Destination.terminus(line))
-      + [Destination.depot] {
+  for place in destinations(ride) {
     ground = yard(ride, place)
     for riders in 1..=tally(ride.passengers).total() {
       last = ground.feet(riders - 1, ground.scale(riders))
       expect 0.0 < last.x < ground.corner.x + ground.size.x <= map_size.x
       expect 0.0 < last.y <= ground.corner.y + ground.size.y <= map_size.y
+    }
+  }
+}
+
+fn are_apart(one: Yard, other: Yard) -> Bool {
+  gap = other.corner - one.corner
+  not (-other.size.x < gap.x < one.size.x and -other.size.y < gap.y < one.size.y)
+}
+
+test "each crowd stands beside its own destination, and clear of the other crowds" {
+  ride = Ride(Staircase.all[each(0..5)])
+  for place in destinations(ride) {
+    ground = yard(ride, place)
+    top_corners = [ground.corner, ground.corner + at(ground.size.x, 0.0)]
+    expect top_corners.any(it => it.distance(destination_spot(ride, place)) < 50.0)
+    expect destinations(ride).all(other => other == place or are_apart(ground, yard(ride, other)))
+  }
+}
+
+test "no rider stands on another, in a crowd of any size" {
+  ground = yard(Ride(:midnight), each(Destination.terminus(:mint), Destination.depot))
+  for riders in 1..=100 {
+    scale = ground.scale(riders)
+    for later in 0..riders {
+      for earlier in 0..later {
+        expect ground.feet(earlier, scale).distance(ground.feet(later, scale)) > 18.0 * scale
+      }
     }
   }
 }

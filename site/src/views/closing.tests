@@ -1,12 +1,23 @@
-import test_tabs { BrowserTab, TestColor, css, role, wait }
-import ../playing { after_a_mixed_ride, figures }
+import test_tabs { BrowserTab, TestColor, css, open_tab, role, wait }
+import ../draw/plan { destination_spot, line_route, yard }
+import ../draw/point { Point, at }
+import ../playing { Twin, after_a_mixed_ride, figures, is_color, play_well, sit_out_the_ride }
+import ../rules/conductor { Conductor }
+import ../rules/lines { Line }
+import ../rules/outcome { Destination }
+import ../rules/ride { Ride }
+import ../rules/staircases { Staircase }
 
 with test_tabs
 
-// Names the costume at a point of the map, which is 820 by 780, on a canvas of 800 by 800.
-fn costume_at(tab: BrowserTab, x: F64, y: F64) -> Text {
+// The color at a point of the map, which is 820 by 780, on a canvas of 800 by 800.
+fn on_map(tab: BrowserTab, spot: Point) -> TestColor {
   scale = 800.0 / 820.0
-  TestColor { r, g, b, a } = tab.color_at(css(".map"), x * scale, 400.0 + (y - 390.0) * scale)
+  tab.color_at(css(".map"), spot.x * scale, 400.0 + (spot.y - 390.0) * scale)
+}
+
+fn costume_at(tab: BrowserTab, x: F64, y: F64) -> Text {
+  TestColor { r, g, b, a } = on_map(tab, at(x, y))
   if a < 100 { return "nobody" }
   if b > 200 and r < 120 { return "blueberry" }
   if r > 200 and g < 120 { return "raspberry" }
@@ -48,6 +59,108 @@ test "the closing map and its list show where each rider really ended up" {
   tab.resize(390, 800)
   expect not tab.overflows_horizontally(css("html"))
   expect not tab.overflows_horizontally(css(".journeys"))
+}
+
+// In the order of the lines, from Raspberry to Mint.
+const shirt_colors = [0xf5477b, 0x47b2f5, 0xf5d047, 0xaa47f5, 0x47f59e]
+const terminus_colors = [0xf42a66, 0x2aa6f4, 0xf4c82a, 0x9c2af4, 0x2af48f]
+const track_colors = [0xf20d52, 0x0d9af2, 0xf2c10d, 0x8f0df2, 0x0df280]
+
+// The letter of the line that has this pixel's color, or "." for bare paper.
+fn letter_for(pixel: TestColor, colors: [Int]) -> Text {
+  if pixel.a < 100 { return "." }
+  colors.find_where(it => is_color(pixel, it)).map(i => Line.all[i].letter()) else "?"
+}
+
+// Reads back the shirt of each rider at a place, and each spot in its yard that they leave empty.
+fn expect_crowd(tab: BrowserTab, ride: Ride, place: Destination, crowd: [(Int, Line)]) {
+  expected = crowd.map(((riders, line)) => line.letter().repeat(riders)).join("")
+  ground = yard(ride, place)
+  scale = ground.scale(expected.size)
+  spots = List
+    .filled_by(100, i => ground.feet(i, scale))
+    .filter(feet => feet.y <= ground.corner.y + ground.size.y)
+  shirts = spots.map(feet => letter_for(on_map(tab, feet - at(0.0, 7.0) * scale), shirt_colors))
+  expect shirts.join("") == expected + ".".repeat(spots.size - expected.size)
+}
+
+// Each line leaves each of its stations, and ends at a terminus, in its own color.
+fn expect_network(tab: BrowserTab, ride: Ride) {
+  for index, station in ride.stations {
+    for line in station.lines {
+      track = line_route(ride, index, line)[0] + at(18.0, 0.0)
+      terminus = destination_spot(ride, :terminus(line)) - at(0.0, 25.0)
+      expect letter_for(on_map(tab, track), track_colors) == line.letter()
+      expect letter_for(on_map(tab, terminus), terminus_colors) == line.letter()
+    }
+  }
+}
+
+test "after mishaps at interchanges, the map has every rider at all five termini and the Fridge" {
+  set_time_limit(5m)
+  tab = open_tab("/")
+  var twin = Twin(tab, :midnight), conductor = Conductor()
+  while twin.ride.phase != :ended {
+    // Lemon is flung at Lantern Junction, and Raspberry at Last Orders. The other stops go well.
+    is_on_beat = conductor.taps_now(twin.ride)
+    taps = match twin.ride.stop {
+      0 => twin.ride.phase_ticks % Line.lemon.period == 0
+      3 => twin.ride.phase_ticks % Line.raspberry.period == 0
+      else => is_on_beat
+    }
+
+    if taps and twin.ride.phase == :calling { twin.squeeze() }
+    twin.tick()
+  }
+
+  sit_out_the_ride(tab)
+  wait(4s)
+  ride = twin.ride
+  expect_network(tab, ride)
+  expect_crowd(tab, ride, :terminus(:raspberry), [(10, :raspberry)])
+  expect_crowd(tab, ride, :terminus(:blueberry), [(20, :blueberry), (11, :lemon)])
+  expect_crowd(tab, ride, :terminus(:lemon), [(9, :raspberry)])
+  expect_crowd(tab, ride, :terminus(:grape), [(20, :grape)])
+  expect_crowd(tab, ride, :terminus(:mint), [(9, :mint)])
+  expect_crowd(tab, ride, :depot, [(12, :lemon), (9, :mint)])
+  expect figures(tab) == ["59 of 100", "20", "21"]
+
+  // Parties went in threes, and these are the first of each. The cabin crew and the Martians missed
+  // one station, and got home by the next.
+  rows = tab.texts(css("tbody tr"))
+  expect rows.size == 30
+  expect List.filled_by(10, i => rows[3 * i]) == [
+    "the pirates 4 for the Seaside Bandstand via Last Orders",
+    "the brass band 6 for the Bandstand Airport via Lantern Junction",
+    "the other brass band 5 for the Bandstand Fridge never got off",
+    "the stick insects 4 for the Zoo Fridge never got off",
+    "the mermaids 3 for the Seaside Seaside via Saint Pancake",
+    "the cabin crew 4 for the Airport Airport via Grand Wobble",
+    "the skydivers 3 for the Airport Airport via Grand Wobble",
+    "the Martians 4 for the Observatory Observatory via Confetti Common",
+    "the astronauts 3 for the Observatory Observatory via Confetti Common",
+    "the penguins 4 for the Zoo Zoo via Confetti Common",
+  ]
+}
+
+test "on the middle three staircases, a perfect ride's map has every rider at home" {
+  set_time_limit(5m)
+  riders_by_line: List<(Staircase, List<Int>)> = [
+    (:sundae, [10, 10, 23, 20]),
+    (:parfait, [10, 20, 23, 10, 18]),
+    (:bombe, [10, 20, 23, 20, 18]),
+  ]
+  (staircase, crowds) = riders_by_line[each(0..3)]
+  tab = open_tab("/")
+  play_well(tab, staircase)
+  sit_out_the_ride(tab)
+  wait(4s)
+  ride = Ride(staircase)
+  expect_network(tab, ride)
+  expect_crowd(tab, ride, :depot, [])
+  for i, riders in crowds {
+    expect_crowd(tab, ride, :terminus(Line.all[i]), [(riders, Line.all[i])])
+  }
 }
 
 test "a stray tap doesn't skip the map, and a later one goes on to the next staircase" {
