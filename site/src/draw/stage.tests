@@ -106,9 +106,14 @@ test "all five lollipops sway at their own rates, whether they're wanted or not"
   for tick in 100..240 by 20 {
     twin.wait_until(0, tick)
     for line in Line.all {
-      spot = lollipop_spot(line, 0.25 * (tau * F64(tick) / F64(line.period)).sin())
+      tilt = 0.25 * (tau * F64(tick) / F64(line.period)).sin()
+      spot = lollipop_spot(line, tilt)
       radius = if line == :mint { 15.0 } else { 10.0 }
       expect is_badge(line, spot, radius, it => stage.color_at(it))
+
+      // The tower bends with it, so the stalk on its roof is just below.
+      stalk = spot - at((0.55 * tilt).sin(), 1.0) * 26.0
+      expect [-1.0, 0.0, 1.0].any(x => is_color(stage.color_at(stalk + at(x, 0.0)), 0xfff4dc))
     }
   }
 }
@@ -166,14 +171,24 @@ test "each tower's lollipop is at its bell whenever it flings a party" {
   expect seen.size == 5
 }
 
-// Only the brass band has red hats, and on Trifle Steps, Lemon's roof is 268 above the landing.
+// Nobody else wears this red.
+const band_hat = 0xe5344f
+
+// On Trifle Steps, Lemon's roof is 268 above the landing.
 fn is_band_on_roof(stage: Stage) -> Bool {
   List
     .filled_by(40, i => at(100.0 + 2.0 * F64(i), 304.0))
-    .any(it => is_color(stage.color_at(it), 0xe5344f))
+    .any(it => is_color(stage.color_at(it), band_hat))
 }
 
-test "the party that's drawn on the roof is the one that's flung" {
+// This is the line that climbs from the platform to the Airport.
+fn is_band_on_branch(stage: Stage) -> Bool {
+  List
+    .filled_by(40, i => at(452.0, 40.0 + 2.0 * F64(i)))
+    .any(it => is_color(stage.color_at(it), band_hat))
+}
+
+test "the party that's drawn on the roof is the one that's flung, and it's seen to leave" {
   set_time_limit(3m)
   var twin = Twin(open_tab("/"), :trifle)
   stage = Stage(twin.tab)
@@ -188,4 +203,7 @@ test "the party that's drawn on the roof is the one that's flung" {
   twin.wait_until(0, 86 * 5)
   expect announced(twin.tab) == "Oh no! You sent the brass band to the Airport."
   expect not is_band_on_roof(stage)
+  expect not is_band_on_branch(stage)
+  twin.wait_until(0, 86 * 6 + 43)
+  expect is_band_on_branch(stage)
 }
