@@ -1,5 +1,5 @@
-import test_tabs { wait }
-import ../playing { at_first_station, keep_tapping }
+import test_tabs { open_tab, wait }
+import ../playing { Twin, at_first_station, keep_tapping }
 import ./music { Voice }
 
 type SilentSpeaker {}
@@ -30,6 +30,18 @@ test "taps on the beat play the tower's tune, and its hum swells above its neigh
   expect on_the_beat > 0.4 and hum(:lemon) < 0.25 and hum(:raspberry) < 0.25
   wait(530ms)
   expect 0.0 < hum(:blueberry) < on_the_beat / 2.0
+}
+
+test "every tower hums, and swells on its own beat" {
+  set_time_limit(3m)
+  var twin = Twin(open_tab("/"), :midnight)
+  for i, line in Line.all.reversed() {
+    beat = line.period * (i + 1)
+    twin.wait_until(0, beat)
+    on_the_beat = hum(line)
+    twin.wait_until(0, beat + line.period / 2)
+    expect 0.0 < hum(line) < on_the_beat / 3.0
+  }
 }
 
 test "a party that goes astray gets a sad trombone" {
