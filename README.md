@@ -32,13 +32,27 @@ effect on it. The jelly has four quirks, which apply to every tower alike: a lan
 jolt, a swing that small doesn't fade, sways are smothered between stations, and a squeeze is weaker
 if it comes within a quarter of a second of the last.
 
-- **Proved:** a squeeze gives every tower the same push, and changes nothing but the castle. A push
-  widens a swing that's heading for the platform, most of all as it passes upright, and narrows one
-  that's rushing away. Apart from a landing, time alone never widens a swing. A party is flung only
-  during a call at a station, and only when its own tower leans as far as the bell.
-- **Tested:** each tower's own tempo wakes it and no other. Rushing sends the brass band to the
-  airport, and hammering the button wakes nothing. The lollipop and the beads are drawn where the sway
-  says, and a test that only watches the hoop's pixels clears the first station.
+- **Proved, of a squeeze:** it gives every tower the same push, exactly once, and changes nothing but
+  the castle. A push widens a swing that's heading for the platform, most of all as it passes upright,
+  and narrows one that's rushing away.
+- **Proved, of time:** a landing starts every tower on the same small swing, and otherwise time alone
+  never widens one. At a station, only squeezes and its own spring move a tower, wanted or not.
+- **Proved, of flings:** during a call at a station, each time that a tower reaches its bell it flings
+  exactly one party, unless it's empty. That party had boarded, and was the one on the roof. Nothing
+  else flings anybody.
+- **Where those proofs stop:** they're about the ride's numbers. That each spring has the right tempo,
+  that a press becomes one squeeze at the right moment, and what's drawn are only tested.
+- **Tested, of tempo:** each tower's own tempo wakes it and no other. Rushing sends the brass band to
+  the airport, and hammering the button wakes nothing.
+- **Tested, of presses:** a key, a click or a touch gives one squeeze. With the game run apart from
+  its page, a tap between two frames lands at its own time, however the frames fall. A pause costs no
+  time, and a stall at most 300 ms.
+- **Tested, by reading pixels:** all five lollipops and their stalks are where the sway says, and each
+  lollipop is at its bell, in plain sight, as it flings a party home. Each line has its bell, its beads
+  and a hoop that lights on the beat. The brass band is drawn on the roof, and is seen to leave. A test
+  that only watches the hoop clears the first station.
+- **Not checked:** that the page's handlers pass on the press's own time, and not an earlier one. A
+  test's browser has a fresh frame before each press, which would hide that.
 
 ### Every staircase leaves enough time
 
@@ -60,17 +74,26 @@ tower, never twice within 150 ms. It also plays beside the menu.
 
 ### The closing map shows where each rider really ended up
 
-- **Proved:** no party appears or vanishes during a ride. Its exit names the station where it was
-  flung, and is never rewritten. It leaves by a line that calls there, and by its own whenever that
-  does. The list for each terminus, and for the Fridge, has just the parties that went there. The
-  totals count each rider once, and three stars means that everybody got home.
-- **Tested:** that the map, the table and the figures show those lists, for a ride worked out by hand.
+- **Proved:** a ride starts with every party that's booked, and none appears or vanishes. A party's
+  exit names the station where it was flung, and is never rewritten. It leaves by a line that calls
+  there, and by its own whenever that does. Wherever it ends up is in the map's list of places, just
+  once. The list for each terminus, and for the Fridge, has just the parties that went there, once
+  each. The totals count each rider once, and three stars are given just when everybody got home.
+- **Where those proofs stop:** at the lists and totals. Booking the parties and drawing the map are
+  only tested.
+- **Tested:** the crowds, the table and the figures, for two rides with mishaps that were worked out
+  by hand. One is on the first staircase. The other is on the last, and has riders at all five termini
+  and in the Fridge. For that ride, and a perfect one on each of the middle three, every rider's shirt
+  and every line's color is read back from the canvas. A crowd of any size fits beside its terminus.
+- **Not checked:** the words that are painted on a canvas, and the riders' walk across the map.
 
 ### Also
 
 - **Proved:** noting a ride never lowers a record. Saving and loading records is only tested.
-- **Tested:** which notes and hums are asked for, and that muting stops them all. Nobody has listened
-  to the sound itself.
+- **Tested:** which notes are asked for at the first station, that every tower's hum swells on its
+  beat, and that muting stops the sound. Nobody has listened to the sound itself.
+- **Checked at run time:** that no number overflows, that each index is in range, and that a party has
+  at least one rider. The proofs are about calls that pass those checks.
 
 ## The code
 
