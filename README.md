@@ -44,15 +44,12 @@ if it comes within a quarter of a second of the last.
   that a press becomes one squeeze at the right moment, and what's drawn are only tested.
 - **Tested, of tempo:** each tower's own tempo wakes it and no other. Rushing sends the brass band to
   the airport, and hammering the button wakes nothing.
-- **Tested, of presses:** a key, a click or a touch gives one squeeze. With the game run apart from
-  its page, a tap between two frames lands at its own time, however the frames fall. A pause costs no
-  time, and a stall at most 300 ms.
+- **Tested, of presses:** a key, a click or a touch gives one squeeze. A tap that falls between two
+  frames lands at its own time. A pause costs no time, and a long stall only 300 ms.
 - **Tested, by reading pixels:** all five lollipops and their stalks are where the sway says, and each
   lollipop is at its bell, in plain sight, as it flings a party home. Each line has its bell, its beads
   and a hoop that lights on the beat. The brass band is drawn on the roof, and is seen to leave. A test
   that only watches the hoop clears the first station.
-- **Not checked:** that the page's handlers pass on the press's own time, and not an earlier one. A
-  test's browser has a fresh frame before each press, which would hide that.
 
 ### Every staircase leaves enough time
 
@@ -104,6 +101,7 @@ tower, never twice within 150 ms. It also plays beside the menu.
 | sound/ | The tunes and hums, and the Web Audio that plays them |
 | views/ | The menu, the ride and the closing screen |
 | game.stet | The current ride, its clock and the saved records |
+| frames.stet | The port by which a test makes taps fall between frames |
 
 It uses Stet's look, icons, dialog, shortcuts and data table. It leaves out toasts, since news of a
 fling has to replace the last at once and stay beside the beat strip, and extra/zoomable, since the

@@ -1,5 +1,6 @@
 // The Jelly Castle Express: tap in time with one tower to fling its riders home.
 import widgets/shortcuts { Command }
+import ./frames { Frames, ScreenFrames }
 import ./game
 import ./sound/band
 import ./sound/speaker { Speaker, WebSpeaker }
@@ -7,7 +8,7 @@ import ./views/closing { Closing }
 import ./views/menu { Menu }
 import ./views/riding { Riding }
 
-with Speaker = WebSpeaker {}
+with Frames = ScreenFrames {}, Speaker = WebSpeaker {}
 
 type Shortcut = squeeze | pause | mute
 

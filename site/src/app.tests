@@ -1,15 +1,13 @@
-import test_tabs { BrowserTab, css, open_tab, role, wait }
-import ./playing { announced, at_first_station, figures, keep_tapping }
+import test_tabs { css, open_tab, role, wait }
+import ./playing { announced, at_first_station, figures, keep_tapping, press, verdict_shown }
 
 with test_tabs
-
-fn verdict(tab: BrowserTab) -> Text { tab.texts(css(".squeeze")).join("") }
 
 test "tapping in time sends Blueberry's ten riders home, and the castle moves on" {
   tab = at_first_station()
   expect tab.texts(css(".stop")) == ["Stop 1 of 4 Custard Cross Blueberry Line"]
   keep_tapping(tab, 4, 1060ms)
-  expect verdict(tab) == "On the beat!"
+  expect verdict_shown(tab) == "On the beat!"
   wait(400ms)
   expect figures(tab) == ["26 s", "4 of 41", "0"]
   expect announced(tab) == "Hooray! You sent the cabin crew to the Airport."
@@ -46,13 +44,7 @@ test "every way of pressing gives one full squeeze" {
   for _ in 0..4 {
     expect figures(tab)[1] == "0 of 41"
     wait(660ms)
-    match way {
-      "stage" => tab.click(css(".stage"))
-      "button" => tab.click("Squeeze")
-      "finger" => tab.tap("Squeeze")
-      else => tab.press("enter")
-    }
-
+    press(tab, way)
     wait(400ms)
   }
 
@@ -64,11 +56,11 @@ test "the button says how a tap went, and holding it down doesn't squeeze again"
   tab = at_first_station()
   wait(880ms)
   tab.key_down(key)
-  expect verdict(tab) == "Early"
+  expect verdict_shown(tab) == "Early"
   wait(700ms)
   tab.key_repeat(key)
   tab.key_up(key)
-  expect verdict(tab) == "Squeeze"
+  expect verdict_shown(tab) == "Squeeze"
 }
 
 test "a pause holds the countdown, and Space then squeezes and doesn't pause again" {
@@ -79,9 +71,9 @@ test "a pause holds the countdown, and Space then squeezes and doesn't pause aga
   tab.press("space")
   wait(200ms)
   expect figures(tab)[0] == "29 s"
-  expect verdict(tab) == "Squeeze"
+  expect verdict_shown(tab) == "Squeeze"
   tab.press("space")
-  expect verdict(tab) == "Wrong way"
+  expect verdict_shown(tab) == "Wrong way"
   expect tab.count(role(:dialog)) == 0
 }
 
@@ -118,15 +110,15 @@ test "letting go of the button isn't a second squeeze" {
   wait(1060ms)
   tab.hover("Squeeze")
   tab.pointer_down()
-  expect verdict(tab) == "On the beat!"
+  expect verdict_shown(tab) == "On the beat!"
   wait(700ms)
   tab.pointer_up()
-  expect verdict(tab) == "Squeeze"
+  expect verdict_shown(tab) == "Squeeze"
 }
 
 test "the button tells early, on the beat and late apart" {
   (delay, expected) = each((920ms, "Early"), (1040ms, "On the beat!"), (1200ms, "Late"))
   tab = at_first_station(frame_rate: 4)
   keep_tapping(tab, 1, delay)
-  expect verdict(tab) == expected
+  expect verdict_shown(tab) == expected
 }

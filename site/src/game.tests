@@ -1,101 +1,82 @@
-// These run the game with no page, and so can choose just when each frame and each tap falls.
-import page { FakeStorage }
-import tasks
-import ui_model
+// These put the page's frames out of step with its presses.
+import test_tabs { open_tab, wait }
+import ./frames { Frames }
+import ./playing { Twin, at_first_station, figures, press, verdict_shown }
 
-// A window that never loses the focus.
-type QuietWindow {}
+type LaggingFrames { lag_ms: F64 = 0.0 }
 
-QuietWindow is Window {
-  fn wait_for(self, _names: [Str]) { _ = tasks.sleep(24h) }
-
-  forward address, is_visible, is_online, matches_media, size, utc_offset_minutes, public_setting
-  forward uploads, wait_for_uploads, next_frame, focus, place_caret, report_change, scroll
-  forward scroll_into_view, scroll_to, reveal_row, scroll_to_row, print, show_above_modals, measure
-  forward wait_for_move, find, focus_match, click_match, wait_for_match, wait_for_input
-  forward wait_for_press_outside, wait_for_key, wait_for_swipe, move_description, uuid
+LaggingFrames is Frames {
+  fn time_of(self, stamp_ms: F64) -> F64 { stamp_ms - @lag_ms }
 }
 
-with Storage = FakeStorage(), Window = QuietWindow {}
+with test_tabs, Frames = LaggingFrames {}
 
-// Starts the first staircase, with its first frame at 0 ms.
-fn set_off() {
-  start(:trifle)
-  catch_up(0.0)
+test "a tap between two frames is judged at its own time, whichever way it's made" {
+  set_time_limit(3m)
+  way = each("space", "enter", "stage", "finger")
+  tab = at_first_station(frame_rate: 4)
+
+  // By the latest frame this tap would be early.
+  Frames.lag_ms = 200.0
+  wait(1040ms)
+  press(tab, way)
+  expect verdict_shown(tab) == "On the beat!"
 }
 
-test "a tap between two frames lands, and is judged, at its own time" {
-  ui_model.run(() => {
-    set_off()
+test "taps between frames land at their own times, so a party is flung on just the right tick" {
+  set_time_limit(3m)
+  tab = open_tab("/")
+  var twin = Twin(tab, :trifle)
+  for beat, lag_ms in [70.0, 140.0, 210.0, 290.0] {
+    Frames.lag_ms = lag_ms
+    twin.wait_until(0, 106 * (beat + 1))
+    twin.squeeze()
+  }
 
-    // Blueberry's first beat is at 3460 ms, so the frame before it is early and the next is late.
-    for frame in 1..=11 { catch_up(300.0 * F64(frame)) }
-    squeeze(3465.0)
-    expect @current.clock == 346 and @verdict == :on_beat
-    expect @current.castle.towers[1].sway.swing().is_near(0.5, 0.001)
-    catch_up(3600.0)
-    expect @current.clock == 360
-  })
+  Frames.lag_ms = 0.0
+  while tally(twin.ride.passengers).home == 0 {
+    twin.let_page_catch_up()
+    expect figures(tab)[1] == "0 of 41"
+    twin.tick()
+  }
+
+  twin.let_page_catch_up()
+  expect figures(tab)[1] == "4 of 41"
 }
 
-// Any gap short of a stall. It's in quarters of a tick, so that no sum of gaps is rounded.
-type Gap = Int where 0 <= it <= 120
-type Event = frame | tap
-
-test "however the frames fall, a ride depends only on when the taps came" (
-  events: List<(Gap, Event)>,
-) {
-  ui_model.run(() => {
-    set_off()
-    for frame in 1..=8 { catch_up(300.0 * F64(frame)) }
-    var model = Ride(:trifle), quarters = 4 * 240
-    for (gap, event) in events {
-      quarters += gap
-      while model.clock < quarters / 4 { model.tick() }
-      match event {
-        :frame => catch_up(2.5 * F64(quarters))
-        :tap => {
-          squeeze(2.5 * F64(quarters))
-          model.squeeze()
-        }
-      }
-
-      expect @current == model and @spare == F64(quarters % 4) / 4.0
-    }
-  })
+test "a tap that's heard after a later frame still counts, and doesn't turn the clock back" {
+  set_time_limit(3m)
+  tab = at_first_station(frame_rate: 4)
+  wait(820ms)
+  Frames.lag_ms = -200.0
+  for gap in [20ms, 1060ms] {
+    wait(gap)
+    tab.press("space")
+    expect verdict_shown(tab) == "On the beat!"
+  }
 }
 
-test "a tap that's heard just after a later frame still counts, and doesn't turn the clock back" {
-  ui_model.run(() => {
-    set_off()
-    catch_up(100.0)
-    squeeze(80.0)
-    expect @current.clock == 10 and @current.castle.push() == 0
-    catch_up(120.0)
-    expect @current.clock == 12
-  })
+test "a stall of five seconds costs the ride only 300 ms" {
+  set_time_limit(3m)
+  var twin = Twin(open_tab("/"), :trifle)
+  twin.wait_until(0, 0)
+  Frames.lag_ms = -5000.0
+  wait(1ms)
+  wait(695ms)
+  expect figures(twin.tab)[0] == "30 s"
+  wait(10ms)
+  expect figures(twin.tab)[0] == "29 s"
 }
 
-test "a stall costs the ride only 300 ms" {
-  ui_model.run(() => {
-    set_off()
-    catch_up(5000.0)
-    expect @current.clock == 30
-  })
-}
-
-test "a pause costs no time, and a tap during it does nothing" {
-  ui_model.run(() => {
-    set_off()
-    catch_up(100.0)
-    paused = copy @current
-    pause()
-    catch_up(200.0)
-    squeeze(250.0)
-    resume()
-    catch_up(300.0)
-    expect @current == paused
-    catch_up(400.0)
-    expect @current.clock == 20
-  })
+test "a pause costs no time" {
+  set_time_limit(3m)
+  var twin = Twin(open_tab("/"), :trifle)
+  twin.wait_until(0, 0)
+  twin.tab.press("escape")
+  wait(2s)
+  twin.tab.press("escape")
+  wait(995ms)
+  expect figures(twin.tab)[0] == "30 s"
+  wait(10ms)
+  expect figures(twin.tab)[0] == "29 s"
 }

@@ -21,6 +21,18 @@ pub fn keep_tapping(tab: BrowserTab, taps: Int, gap: Duration) {
   }
 }
 
+// Any way that isn't named here is a key.
+pub fn press(tab: BrowserTab, way: Str) {
+  match way {
+    "stage" => tab.click(css(".stage"))
+    "button" => tab.click("Squeeze")
+    "finger" => tab.tap("Squeeze")
+    else => tab.press(way)
+  }
+}
+
+pub fn verdict_shown(tab: BrowserTab) -> Text { tab.texts(css(".squeeze")).join("") }
+
 pub fn figures(tab: BrowserTab) -> List<Text> { tab.texts(css(".figures dd")) }
 
 pub fn announced(tab: BrowserTab) -> Text { tab.texts(role(:status)).join("") }

@@ -4,6 +4,7 @@ import ../draw/beats { draw_beats }
 import ../draw/closing_map { draw_closing_map }
 import ../draw/layout { Frame }
 import ../draw/stage { draw_stage }
+import ../frames { Frames }
 import ../game
 
 pub table Subject | description: Str {
@@ -22,7 +23,7 @@ fn animate(canvas: HTMLCanvasElement, subject: Subject) {
       :closing_map => draw_closing_map(pen, frame)
     }
 
-    game.catch_up(await Window.next_frame())
+    game.catch_up(Frames.time_of(await Window.next_frame()))
   }
 }
 
