@@ -56,3 +56,14 @@ test "there's a warning before a neighbor flings anybody" {
 
   expect heard[heard.size - 100..].all(it => it == "Careful, you're waking the Lemon tower!")
 }
+
+test "a station whose riders have all gone astray doesn't ask for taps" {
+  var ride = after_landing(0)
+  while ride.stop == 0 {
+    if ride.phase_ticks % Line.raspberry.period == 0 { ride.squeeze() }
+    ride.tick()
+  }
+
+  while ride.phase != :leaving { ride.tick() }
+  expect announcement(ride) == "Nobody aboard wants Wibbledon. On we go!"
+}
