@@ -67,3 +67,24 @@ test "a station whose riders have all gone astray doesn't ask for taps" {
   while ride.phase != :leaving { ride.tick() }
   expect announcement(ride) == "Nobody aboard wants Wibbledon. On we go!"
 }
+
+// At each stop the player keeps one line's tempo for a while, whether or not it's wanted there.
+test "taps are asked for only at open doors, and for just the towers that want them" (
+  tempos: [(Line, u8); 6],
+) {
+  var ride = Ride(Staircase.all[each(0..5)])
+  while ride.stop < ride.stations.size {
+    (tempo, taps) = tempos[ride.stop]
+    (beat, offset) = (ride.phase_ticks / tempo.period, ride.phase_ticks % tempo.period)
+    if offset == 0 and beat < taps % 16 { ride.squeeze() }
+    if ride.phase_ticks % 50 == 0 and announcement(ride).contains("Tap") {
+      words = announcement(ride)
+      waiting = ride.stations[ride.stop].lines.filter(line => not ride.riding(line).is_empty())
+      expect ride.phase == :calling
+      expect Line.all.filter(line => words.contains(line.flavor)) == waiting
+      expect words.contains("Two rhythms") == (waiting.size == 2)
+    }
+
+    ride.tick()
+  }
+}
