@@ -64,6 +64,7 @@ pub fn announcement(ride: Ride) -> Text {
   }
 
   match ride.wanted() {
+    [] => "Nobody aboard wants {station.name}. On we go!"
     [line] => "Tap as the {line.flavor} lollipop swings through its hoop toward the bell."
     else => "Two rhythms at once! Tap for both {flavors(station.lines)}."
   }
