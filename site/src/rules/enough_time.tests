@@ -1,4 +1,9 @@
 import random
+import ./lines { Line }
+
+// It takes two beats to see a tempo, so a player needs this long to watch the slowest tower.
+const time_to_watch = 300
+expect Line.all.all(line => 2 * line.period < time_to_watch)
 
 // Plays with every tap up to `error` ticks early or late.
 fn shaky_ride(staircase: Staircase, error: Int, seed: Int) -> Ride {
@@ -16,10 +21,10 @@ test "a hand that shakes by up to 60 ms still gets everybody home" {
   expect ride.passengers.all(it => it.fate() == :home)
 }
 
-test "any wait of up to 1.25 s will do, with every tap the same 50 ms or less off the beat" {
-  set_time_limit(2m)
+test "any wait of up to 3 s will do, with every tap the same 50 ms or less off the beat" {
+  set_time_limit(5m)
   (staircase, lateness) = (Staircase.all[each(0..5)], each(-5..6))
-  for watching_ticks in 0..=125 {
+  for watching_ticks in 0..=time_to_watch {
     expect is_everybody_home(conducted_ride(staircase, watching_ticks, lateness))
   }
 }
