@@ -61,13 +61,12 @@ tower, never twice within 150 ms. It also plays beside the menu.
 - **Proved,** by having the build play all fifteen rides: the conductor gets everybody home on each
   staircase, whether its taps are on the beat, all 50 ms early or all 50 ms late.
 - **Where that proof stops:** it covers just those rides, with a wait of exactly one second at each
-  station. It shows that each staircase can be won, and not that everyone who keeps the beat wins. The
-  last staircase has little to spare: a conductor who waits 1.5 s, and then taps on the beat, leaves
-  Punch and Judy aboard at Grand Wobble.
-- **Tested:** the conductor wins after any wait of up to 1.25 s, with all its taps out by the same
-  amount, up to 50 ms. On the first four staircases it wins after a sample of waits up to 5 s. It wins
-  fifty rides with each tap up to 60 ms out, and its key presses win the hardest staircase in the real
-  page. There, taking one tower at a time is too slow.
+  station. It shows that each staircase can be won, and not that everyone who keeps the beat wins.
+- **Tested:** the conductor wins after any wait of up to 3 s, which is over two sways of the slowest
+  tower, with all its taps out by the same amount, up to 50 ms. On the first four staircases it wins
+  after a sample of waits up to 5 s. It wins fifty rides with each tap up to 60 ms out, and its key
+  presses win the hardest staircase in the real page. There, someone who watches for 3 s has no time
+  to take the towers one by one, though someone who joins in at once has.
 
 ### The closing map shows where each rider really ended up
 

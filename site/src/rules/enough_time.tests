@@ -32,7 +32,7 @@ test "any wait of up to 3 s will do, with every tap the same 50 ms or less off t
 test "the first four staircases leave time to watch for five seconds" {
   set_time_limit(2m)
   (staircase, lateness) = (Staircase.all[each(0..4)], each(-5, 0, 5))
-  for watching_ticks in 125..=500 by 5 {
+  for watching_ticks in time_to_watch..=500 by 5 {
     expect is_everybody_home(conducted_ride(staircase, watching_ticks, lateness))
   }
 }
@@ -61,7 +61,7 @@ test "tapping without looking sends riders astray, and gets fewer than half of t
   expect home < total / 2 and astray > total / 20
 }
 
-test "on the last staircase, taking one tower at a time leaves riders behind" {
+test "on the last staircase, watching and then taking one tower at a time leaves riders behind" {
   starts_with_taller = each(true, false)
   var ride = Ride(:midnight)
   while ride.phase != :ended {
@@ -71,7 +71,9 @@ test "on the last staircase, taking one tower at a time leaves riders behind" {
     chosen = if starts_with_taller { wanted.first() } else { wanted.last() }
     for i, tower in copy ride.castle.towers {
       is_on_beat = tower.sway.has_passed(0, before.towers[i].sway)
-      if chosen == tower.line and is_on_beat and ride.phase_ticks >= 100 { ride.squeeze() }
+      if chosen == tower.line and is_on_beat and ride.phase_ticks >= time_to_watch {
+        ride.squeeze()
+      }
     }
   }
 

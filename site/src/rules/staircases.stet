@@ -16,7 +16,7 @@ pub table Staircase | title: Str           | seconds: Int | blurb: Str {
   sundae            | "Sundae Stairs"      | 22           | "A fourth tower, and a quicker beat"
   parfait           | "Parfait Parade"     | 26           | "Interchanges: two rhythms at once"
   bombe             | "Bombe Cascade"      | 20           | "Close rhythms on a brisk timetable"
-  midnight          | "The Midnight Mould" | 14           | "All interchanges, and no dawdling"
+  midnight          | "The Midnight Mould" | 16           | "All interchanges, and no dawdling"
 }
 
 fn station(name: Str, lines: [Line]) -> Station { Station { name, lines } }
