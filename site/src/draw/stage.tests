@@ -207,3 +207,15 @@ test "the party that's drawn on the roof is the one that's flung, and it's seen 
   twin.wait_until(0, 86 * 6 + 43)
   expect is_band_on_branch(stage)
 }
+
+test "at Confetti Common, Grape's bell can be seen while Mint's lollipop is in its hoop" {
+  set_time_limit(3m)
+  var twin = Twin(open_tab("/"), :midnight)
+  stage = Stage(twin.tab)
+  twin.wait_until(2, 2 * Line.mint.period)
+
+  // A whole bell covers about thirty of these spots, which are just beyond the lollipop's reach.
+  corner = lollipop_spot(:grape, 1.0) + at(8.0, -28.0)
+  spots = List.filled_by(180, i => corner + at(F64(i % 10), F64(i / 10)) * 4.0)
+  expect spots.count(it => is_color(stage.color_at(it), 0xffd45e)) >= 25
+}
