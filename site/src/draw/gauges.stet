@@ -7,8 +7,8 @@ import ../rules/coach { is_waking }
 import ../rules/lines { Line }
 import ../rules/ride { Ride }
 import ./brush { Pen, disc, fill, gold, ink, label, placed, polyline, ring, tint }
-import ./layout { Frame, spine }
-import ./point { Point, at, upward }
+import ./layout { Frame, bell_hook, spine }
+import ./point { Point, at }
 
 pub fn draw_gauges(pen: Pen, frame: Frame) {
   if frame.ride.phase != :calling { return }
@@ -49,10 +49,8 @@ fn draw_hoop(pen: Pen, ride: Ride, tower: Tower) {
 }
 
 fn draw_bell(pen: Pen, frame: Frame, tower: Tower, color: Str) {
-  curve = spine(frame.ride, tower.line, 1.0)
-  hook = curve.lollipop() + upward(curve.bend + pi / 2.0) * 28.0 - at(0.0, 18.0)
   knock = (6.0 * (frame.tilt(tower) - 1.0)).clamp(0.0, 1.3)
-  placed(pen, hook, -knock, 1.0, () => {
+  placed(pen, bell_hook(frame.ride, tower.line), -knock, 1.0, () => {
     disc(pen, at(0.0, 0.0), 3.5, color)
     disc(pen, at(0.0, 27.0), 4.5, "white")
     pen.begin_path()

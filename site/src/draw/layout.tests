@@ -1,5 +1,6 @@
 import ../rules/conductor { Conductor }
 import ../rules/staircases { Staircase }
+import ./point { along }
 
 test "a slower tower is a taller one" {
   ride = Ride(:bombe)
@@ -64,5 +65,24 @@ test "neither the castle nor the camera ever jumps" {
     expect frame.camera().distance(camera) < 15.0
     castle = frame.castle_pose().origin
     camera = frame.camera()
+  }
+}
+
+// A bell is taken to be a triangle under its hook, 32 wide and 26 tall.
+fn distance_to_bell(spot: Point, hook: Point) -> F64 {
+  edge = [hook, hook + at(-16.0, 26.0), hook + at(16.0, 26.0), hook]
+  List.filled_by(100, i => along(edge, F64(i) / 100.0).distance(spot)).min() else panic("no edge")
+}
+
+// Any tower can have a bell beside any other's hoop, since one that's waking gets a red bell.
+test "every bell hangs outside every hoop, where its own lollipop touches it only at full tilt" {
+  ride = Ride(Staircase.all[each(0..5)])
+  for line in ride.staircase.lines() {
+    hook = bell_hook(ride, line)
+    expect distance_to_bell(spine(ride, line, 1.0).lollipop(), hook).is_near(16.0, 3.0)
+    expect distance_to_bell(spine(ride, line, 0.85).lollipop(), hook) > 20.0
+    for other in ride.staircase.lines() {
+      expect distance_to_bell(spine(ride, other, 0.0).lollipop(), hook) > 21.0
+    }
   }
 }
