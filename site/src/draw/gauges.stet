@@ -3,7 +3,7 @@
 import browser
 import math { pi }
 import ../rules/castle { Tower }
-import ../rules/coach { is_waking }
+import ../rules/coach { is_waking, wanted_towers }
 import ../rules/lines { Line }
 import ../rules/ride { Ride }
 import ./brush { Pen, disc, fill, gold, ink, label, placed, polyline, ring, tint }
@@ -11,12 +11,15 @@ import ./layout { Frame, bell_hook, spine }
 import ./point { Point, at }
 
 pub fn draw_gauges(pen: Pen, frame: Frame) {
-  if frame.ride.phase != :calling { return }
-  wanted = frame.ride.wanted()
+  wanted = wanted_towers(frame.ride)
+  for tower in wanted {
+    draw_reach(pen, frame.ride, tower)
+    draw_hoop(pen, frame.ride, tower)
+  }
+
+  // The bells come after, so that a neighbor's glow doesn't wash one out.
   for tower in frame.ride.castle.towers {
-    if wanted.has(tower.line) {
-      draw_reach(pen, frame.ride, tower)
-      draw_hoop(pen, frame.ride, tower)
+    if wanted.has(tower) {
       draw_bell(pen, frame, tower, gold)
     } else if is_waking(frame.ride, tower) {
       draw_reach(pen, frame.ride, tower)

@@ -124,7 +124,7 @@ pub fn Spine.point(self, share: F64, aside: F64 = 0.0) -> Point {
 
 pub fn Spine.lollipop(self) -> Point { @point(1.0) + upward(@bend) * stalk_length }
 
+// A bell hangs high, to clear the next tower's hoop, so the lollipop strikes it on the rim.
 pub fn bell_hook(ride: Ride, line: Line) -> Point {
-  curve = spine(ride, line, 1.0)
-  curve.lollipop() + upward(curve.bend + pi / 2.0) * 28.0 - at(0.0, 18.0)
+  spine(ride, line, 1.0).lollipop() + at(27.0, -38.0)
 }

@@ -131,13 +131,13 @@ test "every line gets a bell, a hoop that lights on its beat, and its own lane o
     (2, 1, :mint),
   ]
   for (stop, lane, line) in first_calls {
-    (hoop, bell) = (lollipop_spot(line, 0.0), lollipop_spot(line, 1.0) + at(24.0, -12.0))
+    (hoop, bell) = (lollipop_spot(line, 0.0), lollipop_spot(line, 1.0) + at(27.0, 20.0))
     beat = line.period * (2 + 3 * lane)
     for tick in [beat, beat + line.period / 2] {
       twin.wait_until(stop, tick)
       expect is_color(stage.color_at(bell), 0xffd45e)
       expect is_color(stage.color_at(hoop + at(0.0, 21.0)), 0xffffff)
-      expect (stage.color_at(hoop + at(0.0, 30.0)).g > 100) == (tick == beat)
+      expect (stage.color_at(hoop + at(-21.0, 21.0)).g > 100) == (tick == beat)
 
       // The bead for the next beat comes toward the strip's hoop at 1.5 pixels a tick.
       bead = at(60.0 + 1.5 * F64(beat + line.period - tick), 17.0 + 34.0 * F64(lane))
