@@ -219,3 +219,19 @@ test "at Confetti Common, Grape's bell can be seen while Mint's lollipop is in i
   spots = List.filled_by(180, i => corner + at(F64(i % 10), F64(i / 10)) * 4.0)
   expect spots.count(it => is_color(stage.color_at(it), 0xffd45e)) >= 25
 }
+
+test "on an upright phone, Raspberry's lollipop doesn't swing off the stage" {
+  set_time_limit(3m)
+  tab = open_tab("/")
+  tab.resize(360, 740)
+  var twin = Twin(tab, :midnight)
+  for beat in 1..=5 {
+    twin.wait_until(1, 132 * beat)
+    twin.squeeze()
+  }
+
+  // This is the far end of its backswing.
+  twin.wait_until(1, 132 * 5 + 99)
+  left_edge = List.filled_by(80, i => tab.color_at(css(".stage"), 0.0, 2.0 * F64(i)))
+  expect left_edge.count(it => is_color(it, badge_color(:raspberry))) == 0
+}
