@@ -4,6 +4,9 @@ import test_tabs { BoundingBox, BrowserTab, TestColor, css, open_tab, wait }
 import ../playing { Twin, announced, at_first_station, figures, is_color }
 import ../rules/conductor { Conductor }
 import ../rules/lines { Line }
+import ../rules/ride { Ride }
+import ../rules/staircases { Staircase }
+import ./layout { spine }
 import ./point { Point, upward }
 
 with test_tabs
@@ -234,4 +237,15 @@ test "on an upright phone, Raspberry's lollipop doesn't swing off the stage" {
   twin.wait_until(1, 132 * 5 + 99)
   left_edge = List.filled_by(80, i => tab.color_at(css(".stage"), 0.0, 2.0 * F64(i)))
   expect left_edge.count(it => is_color(it, badge_color(:raspberry))) == 0
+}
+
+test "however far a tower swings, its lollipop is in the part of the stage that always shows" {
+  ride = Ride(Staircase.all[each(0..5)])
+  for line in ride.staircase.lines() {
+    for tenths in -100..=100 {
+      offset = spine(ride, line, F64(tenths) / 10.0).lollipop() - view_center
+      expect offset.x.abs() + 15.0 < view_size.x / 2.0
+      expect offset.y.abs() + 15.0 < view_size.y / 2.0
+    }
+  }
 }
