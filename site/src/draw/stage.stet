@@ -9,8 +9,8 @@ import ./sky { draw_sky }
 import ./stairs { draw_stairs }
 
 // This much of a landing is always in view, around this center.
-const view_size = at(880.0, 630.0)
-const view_center = at(138.0, -190.0)
+const view_size = at(960.0, 630.0)
+const view_center = at(98.0, -190.0)
 
 pub fn draw_stage(pen: Pen, frame: Frame) {
   size = fit_canvas(pen)

@@ -22,7 +22,7 @@ fn Stage.new(tab: BrowserTab) -> Stage { Stage { tab, box: tab.bounding_box(css(
 // The color at `x` to the right of the castle's middle, and `y` above the landing.
 fn Stage.color_at(self, spot: Point) -> TestColor {
   middle = at(@box.width, @box.height) / 2.0
-  pixel = middle + at(spot.x - 138.0, 190.0 - spot.y) * @box.height / 630.0
+  pixel = middle + at(spot.x - 98.0, 190.0 - spot.y) * @box.height / 630.0
   @tab.color_at(css(".stage"), pixel.x, pixel.y)
 }
 
