@@ -173,3 +173,18 @@ test "a stray tap doesn't skip the map, and a later one goes on to the next stai
   expect tab.texts(css(".stop")) == ["Stop 1 of 6 Sprinkle Hill Blueberry Line"]
   expect figures(tab) == ["–", "0 of 63", "0"]
 }
+
+fn after_a_perfect_ride(width: Int, height: Int) -> BrowserTab {
+  tab = open_tab("/")
+  tab.resize(width, height)
+  play_well(tab, :trifle)
+  sit_out_the_ride(tab)
+  tab
+}
+
+test "on a phone that's held sideways, the map doesn't scroll away by itself" {
+  set_time_limit(3m)
+  tab = after_a_perfect_ride(740, 360)
+  wait(3s)
+  expect tab.bounding_box(css(".map")).y == 0.0
+}
