@@ -1,7 +1,10 @@
 import test_tabs { BrowserTab, TestColor, css, open_tab, role, wait }
 import ../draw/plan { destination_spot, line_route, yard }
 import ../draw/point { Point, at }
-import ../playing { Twin, after_a_mixed_ride, figures, is_color, play_well, sit_out_the_ride }
+import ../playing {
+  Twin, after_a_mixed_ride, figures, is_color, is_in_window, play_well, sit_out_the_ride,
+  window_sizes,
+}
 import ../rules/conductor { Conductor }
 import ../rules/lines { Line }
 import ../rules/outcome { Destination }
@@ -187,4 +190,20 @@ test "on a phone that's held sideways, the map doesn't scroll away by itself" {
   tab = after_a_perfect_ride(740, 360)
   wait(3s)
   expect tab.bounding_box(css(".map")).y == 0.0
+}
+
+test "in any window, the whole map can be seen along with the button that has the focus" {
+  set_time_limit(3m)
+  tab = after_a_perfect_ride(1280, 800)
+  wait(3s)
+  for (width, height) in window_sizes {
+    tab.resize(width, height)
+    for button in ["All staircases", "Next staircase"] {
+      tab.focus(button)
+      expect is_in_window(tab.bounding_box(button), width, height)
+      expect is_in_window(tab.bounding_box(css(".map")), width, height)
+    }
+
+    expect not tab.overflows_horizontally(css("section"))
+  }
 }
