@@ -9,8 +9,15 @@ h1 { margin: 0; font-size: 1.6rem; font-weight: bold }
 .home, .astray { font-weight: bold }
 small { display: block; color: var(--lilac); font-size: 0.75rem; line-height: 1.1 }
 
+/* Only the section scrolls, so that reaching a button never takes the map out of view. */
 @media (max-width: 900px) {
-  .closing { grid-template: min(95vw, 100dvh) auto / minmax(0, 1fr) }
+  .closing { grid-template-columns: repeat(2, minmax(0, 1fr)) }
   section { padding: 1rem }
   h1 { font-size: 1.3rem }
+  .figures { flex-wrap: wrap; gap: 0.5rem 1rem }
+  .journeys { flex: none }
+}
+
+@media (max-width: 900px) and (orientation: portrait) {
+  .closing { grid-template: min(95vw, 60dvh) minmax(0, 1fr) / minmax(0, 1fr); height: 100dvh }
 }
