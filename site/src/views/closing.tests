@@ -207,3 +207,15 @@ test "in any window, the whole map can be seen along with the button that has th
     expect not tab.overflows_horizontally(css("section"))
   }
 }
+
+fn touch(tab: BrowserTab, x: F64, y: F64) {
+  tab.finger_down(css("main"), x, y)
+  tab.finger_up()
+}
+
+test "a finger that's still tapping the stage doesn't skip the map" {
+  set_time_limit(3m)
+  tab = after_a_perfect_ride(740, 360)
+  touch(tab, 440.0, 150.0)
+  expect tab.count(css(".map")) == 1
+}
