@@ -219,3 +219,26 @@ test "a finger that's still tapping the stage doesn't skip the map" {
   touch(tab, 440.0, 150.0)
   expect tab.count(css(".map")) == 1
 }
+
+test "no press of any kind leaves the map in its first second and a half" {
+  set_time_limit(3m)
+  tab = open_tab("/")
+  play_well(tab, :trifle)
+  while tab.count(css(".map")) == 0 { wait(250ms) }
+  for _ in 0..2 {
+    for box in tab.bounding_boxes(css("button")) {
+      (x, y) = (box.x + box.width / 2.0, box.y + box.height / 2.0)
+      tab.point_at(css("main"), x, y)
+      tab.pointer_down()
+      tab.pointer_up()
+      touch(tab, x, y)
+      for key in ["tab", "space", "enter"] { tab.press(key) }
+      expect tab.count(css(".map")) == 1
+    }
+
+    wait(1500ms)
+  }
+
+  tab.click("All staircases")
+  expect tab.count(css(".departure")) == 5
+}
