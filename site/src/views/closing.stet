@@ -43,7 +43,7 @@ pub view Closing() {
 }
 
 view Onward() {
-  // The focus comes late, so that a player who's still tapping doesn't skip the map.
+  // The buttons wake late, so that a player who's still tapping doesn't skip the map.
   var is_ready = false
   live staircase = game.current.staircase
   live next = @staircase.next()
@@ -55,18 +55,24 @@ view Onward() {
 
   <div class="row">
     if @next is some(next) {
-      <button class="primary" autofocus={@is_ready} on.click={game.start(next)}>
+      <button
+        class="primary"
+        disabled={not @is_ready}
+        autofocus={@is_ready}
+        on.click={game.start(next)}
+      >
         "Next staircase"
       </button>
     }
     <button
       class.primary={@next is none}
+      disabled={not @is_ready}
       autofocus={@is_ready and @next is none}
       on.click={game.start(@staircase)}
     >
       "Ride again"
     </button>
-    <button on.click={game.show_menu()}>"All staircases"</button>
+    <button disabled={not @is_ready} on.click={game.show_menu()}>"All staircases"</button>
   </div>
 }
 

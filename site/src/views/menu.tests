@@ -20,6 +20,7 @@ test "the hardest staircase can be won, and its record outlasts a worse ride and
   expect tab.count(css("tbody tr")) == 30
   expect tab.texts(css(".row button")) == ["Ride again", "All staircases"]
 
+  wait(2s)
   tab.click("Ride again")
   sit_out_the_ride(tab)
   expect figures(tab) == ["0 of 100", "0", "100"]
