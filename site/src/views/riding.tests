@@ -1,5 +1,6 @@
-import test_tabs { css, open_tab }
-import ../playing { is_in_window }
+import test_tabs { BrowserTab, css, open_tab }
+import ../playing { Twin, is_in_window, window_sizes }
+import ../rules/conductor { Conductor }
 
 with test_tabs
 
@@ -8,4 +9,32 @@ test "on a small phone that's held sideways, Pause is on the screen" {
   tab.resize(568, 320)
   tab.click(css(".departure", showing: "The Midnight Mould"))
   expect is_in_window(tab.bounding_box("Pause"), 568, 320)
+}
+
+fn expect_everything_to_fit(tab: BrowserTab) {
+  for (width, height) in window_sizes {
+    tab.resize(width, height)
+    expect not tab.overflows_horizontally(css("h1"))
+    boxes = tab.bounding_boxes(css("h1, .line-tag, dt, dd, button, canvas"))
+    for i, box in boxes {
+      expect is_in_window(box, width, height)
+      expect boxes[..i].filter(other => other.overlaps(box)) == []
+    }
+  }
+}
+
+// These begin and end with the longest names and the highest scores.
+test "in any window, everything on the board is in view and clear of the rest" {
+  set_time_limit(5m)
+  var twin = Twin(open_tab("/"), each(:bombe, :midnight)), conductor = Conductor()
+  last_stop = twin.ride.stations.size - 1
+  while twin.ride.stop <= last_stop {
+    if conductor.taps_now(twin.ride) { twin.squeeze() }
+    twin.tick()
+    has_just_closed = twin.ride.phase == :leaving and twin.ride.phase_ticks == 0
+    if has_just_closed and [0, last_stop].has(twin.ride.stop) {
+      twin.let_page_catch_up()
+      expect_everything_to_fit(twin.tab)
+    }
+  }
 }
