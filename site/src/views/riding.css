@@ -64,14 +64,29 @@ h1 { margin: 0; font-size: 1.45rem; font-weight: bold; line-height: 1.2; white-s
 .pause h2 { font-size: 1.3rem }
 .pause button { width: 100%; min-height: 2.75rem; font-size: 1rem }
 
-@media (max-width: 640px) and (orientation: portrait) {
-  .board { display: grid; grid-template-columns: minmax(0, 1fr) auto; column-gap: 0; padding-inline: 0.75rem }
-  .stop { grid-column: span 2; justify-content: space-between; min-height: 2.75rem }
+@media (max-width: 900px) {
+  .board { column-gap: 0.75rem; padding-inline: 0.75rem }
   .lines { flex-direction: column; align-items: end; font-size: 0.75rem }
   h1, .figures dd { font-size: 1.2rem }
   .figures { gap: 0.75rem; white-space: nowrap }
+}
+
+/* There's no room for the lines' tags here, and the announcement names them too. */
+@media (max-width: 700px) and (orientation: landscape) {
+  .lines { display: none }
+}
+
+@media (max-width: 700px) and (orientation: portrait) {
+  .board { display: grid; grid-template-columns: minmax(0, 1fr) auto; column-gap: 0 }
+  .stop { grid-column: span 2; justify-content: space-between; min-height: 2.75rem }
   .announcement { height: 4rem; font-size: 1rem }
   .controls { grid-template: 4.25rem 5rem / minmax(0, 1fr) }
+}
+
+@media (max-width: 359px) {
+  .figures { gap: 0.5rem }
+  .figures dt { letter-spacing: 0 }
+  .figures dd { font-size: 1rem }
 }
 
 @media (max-height: 480px) {
