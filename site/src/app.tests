@@ -122,3 +122,11 @@ test "the button tells early, on the beat and late apart" {
   keep_tapping(tab, 1, delay)
   expect verdict_shown(tab) == expected
 }
+
+test "holding Escape down doesn't undo its pause" {
+  tab = at_first_station()
+  tab.key_down("escape")
+  tab.key_repeat("escape")
+  tab.key_up("escape")
+  expect tab.is_visible("Carry on")
+}
