@@ -130,3 +130,23 @@ test "holding Escape down doesn't undo its pause" {
   tab.key_up("escape")
   expect tab.is_visible("Carry on")
 }
+
+test "a key that's held down counts as one press" {
+  set_time_limit(3m)
+  (control, key, outcome) = each(
+    ("Squeeze", "escape", "Carry on"),
+    ("Pause", "enter", "Carry on"),
+    ("Squeeze", "m", "Unmute"),
+    ("Mute", "enter", "Unmute"),
+  )
+  tab = at_first_station(frame_rate: 4)
+  tab.focus(control)
+  tab.key_down(key)
+  for _ in 0..4 {
+    tab.key_repeat(key)
+    expect tab.is_visible(outcome)
+  }
+
+  tab.key_up(key)
+  expect tab.is_visible(outcome)
+}
