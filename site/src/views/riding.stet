@@ -13,8 +13,13 @@ fn press(event: PointerEvent) {
   if event.button == 0 { game.squeeze(event.time_stamp) }
 }
 
+// A browser would press a button or close a dialog again for each repeat of a held key.
+fn ignore_repeat(event: KeyEvent) {
+  if event.repeat and event.key is "Enter" | "Escape" { event.prevent_default() }
+}
+
 pub view Riding() {
-  <div class="riding">
+  <div class="riding" on.keydown={ignore_repeat(event)}>
     <Board/>
     <div class="playfield" on.pointerdown={press(event)}>
       <Picture class="stage" subject={:stage}/>
@@ -86,14 +91,13 @@ view SqueezeButton() {
     aria-label="Squeeze"
     autofocus
     on.click={if event.click_count == 0 { game.squeeze(event.time_stamp) }}
-    on.keydown.enter={if event.repeat { event.prevent_default() }}
   >
     {game.verdict?.words else "Squeeze"}
   </button>
 }
 
 view PauseDialog() {
-  <dialog.Dialog class="pause" aria-label="Paused" on.close={game.resume()}>
+  <dialog.Dialog class="pause" aria-label="Paused" on.close={game.resume()} on.keydown={ignore_repeat(event)}>
     <div class="stack">
       <h2>"Held at a red signal"</h2>
       <button class="primary" autofocus on.click={game.resume()}>"Carry on"</button>
