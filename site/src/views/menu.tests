@@ -70,3 +70,9 @@ test "clicking about at random breaks nothing" {
   tab.set_frame_rate(4)
   tab.run_random_steps(40)
 }
+
+test "a saved record that's absurdly high doesn't break its staircase's button" {
+  tab = with_records(`{"most_home": {"trifle": 4611686018427387904}}`)
+  tab.click(css(".departure", showing: "Trifle Steps"))
+  expect tab.texts(css("h1")) == ["Custard Cross"]
+}
