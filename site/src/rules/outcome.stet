@@ -55,6 +55,9 @@ pub type Stars = Int where 0 <= it <= 3
 pub fn stars(home: Int, total: Int) -> Stars {
   claim (result == 3) == (home == total)
 
+  // A saved record could be any number.
+  claim never panics
+
   if home == total { return 3 }
   if 3 * home >= 2 * total { 2 } else if 3 * home >= total { 1 } else { 0 }
 }
