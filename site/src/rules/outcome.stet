@@ -59,7 +59,7 @@ pub fn stars(home: Int, total: Int) -> Stars {
   claim never panics
 
   if home == total { return 3 }
-  if 3 * home >= 2 * total { 2 } else if 3 * home >= total { 1 } else { 0 }
+  if home >= total - total / 3 { 2 } else if home >= total.ceil_div(3) { 1 } else { 0 }
 }
 
 pub proof fn three_stars_mean_everybody_home(passengers: [Passenger]) {
@@ -81,3 +81,4 @@ pub fn headline(score: Tally) -> Text {
 }
 
 expect [0, 13, 14, 27, 28, 40, 41].map(home => stars(home, 41)) == [0, 0, 1, 1, 2, 2, 3]
+expect [20, 21, 41, 42].map(home => stars(home, 63)) == [0, 1, 1, 2]
