@@ -97,7 +97,12 @@ view SqueezeButton() {
 }
 
 view PauseDialog() {
-  <dialog.Dialog class="pause" aria-label="Paused" on.close={game.resume()} on.keydown={ignore_repeat(event)}>
+  <dialog.Dialog
+    class="pause"
+    aria-label="Paused"
+    on.close={game.resume()}
+    on.keydown={ignore_repeat(event)}
+  >
     <div class="stack">
       <h2>"Held at a red signal"</h2>
       <button class="primary" autofocus on.click={game.resume()}>"Carry on"</button>
