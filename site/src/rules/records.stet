@@ -13,6 +13,9 @@ pub fn Records.note(edit self, staircase: Staircase, home: Int) {
   // A bad ride never costs anyone a record.
   claim every name, best in old @most_home { @most_home.get(name) is some(now) and now >= best }
 
+  // Nor does a good one earn a record on another staircase.
+  claim every other: Staircase { other == staircase or @best(other) == (old self).best(other) }
+
   if @best(staircase) is some(best) and best >= home { return }
   @most_home[staircase.name] = home
 }

@@ -45,6 +45,10 @@ pub fn Ride.new(staircase: Staircase) -> Ride {
   claim every passenger in result.passengers { passenger.exit is none }
   claim result.stop == 0 and result.phase == :flopping
 
+  // It's the staircase that was chosen, with a tower for each of its lines.
+  claim result.staircase == staircase
+  claim result.castle.towers.map(it => it.line) == staircase.lines()
+
   Ride {
     staircase,
     stations: staircase.stations(),
@@ -82,6 +86,17 @@ spec fn is_on_roof(passengers: [Passenger], index: Int, stop: Int) -> Bool {
 
 // The lines at this stop whose towers still hold somebody.
 pub fn Ride.wanted(self) -> List<Line> {
+  // The hoops and beads go by this, so they never call for a tower whose riders would go astray,
+  // nor leave out one whose riders are waiting.
+  claim every line: Line {
+    result.has(line)
+      == (@stations.get(@stop) is some(here)
+        and here.lines.has(line)
+        and any passenger in @passengers {
+          passenger.party.line == line and is_aboard(passenger, @stop)
+        })
+  }
+
   station = @station() else return []
   station.lines.filter(line => @passengers.any(it => it.is_in_tower(line, @stop)))
 }
