@@ -11,6 +11,13 @@ want that line. Tap in time with the right tower until it flings them home.
 
 It's written in Stet, whose pages are experimental. It has been tried only in Chromium.
 
+## A question for the owner
+
+Should an interchange force two rhythms at once, or only ask for them? The last staircase waits 16 s at
+each station, which leaves time to watch for 3 s and then tap for both towers. Someone who joins in at
+once can take them one by one instead. A shorter wait would stop more of those, but would also strand
+riders for some players who watch a sway or two and then keep perfect time.
+
 ## How to play
 
 **Space**, a click or a touch squeezes the castle. During a ride, **Esc** pauses and **M** mutes.
@@ -39,17 +46,20 @@ if it comes within a quarter of a second of the last.
   never widens one. At a station, only squeezes and its own spring move a tower, wanted or not.
 - **Proved, of flings:** during a call at a station, each time that a tower reaches its bell it flings
   exactly one party, unless it's empty. That party had boarded, and was the one on the roof. Nothing
-  else flings anybody.
+  else flings anybody. The towers that count as wanted are just those with somebody aboard for a line
+  at this station.
 - **Where those proofs stop:** they're about the ride's numbers. That each spring has the right tempo,
   that a press becomes one squeeze at the right moment, and what's drawn are only tested.
 - **Tested, of tempo:** each tower's own tempo wakes it and no other. Rushing sends the brass band to
   the airport, and hammering the button wakes nothing.
 - **Tested, of presses:** a key, a click or a touch gives one squeeze. A tap that falls between two
   frames lands at its own time. A pause costs no time, and a long stall only 300 ms.
-- **Tested, by reading pixels:** all five lollipops and their stalks are where the sway says, and each
-  lollipop is at its bell, in plain sight, as it flings a party home. Each line has its bell, its beads
-  and a hoop that lights on the beat. The brass band is drawn on the roof, and is seen to leave. A test
-  that only watches the hoop clears the first station.
+- **Tested, by reading pixels:** all five lollipops and their stalks are where the sway says. At three
+  interchanges that the conductor plays, each lollipop is seen at its bell as it flings a party home.
+  Each line has its bell, its beads and a hoop that lights on the beat. The brass band is drawn on the
+  roof, and is seen to leave. A test that only watches the hoop clears the first station.
+- **Tested, of the layout:** no bell hangs in a hoop, and no lollipop swings off the stage. Two that
+  cross can still overlap for a moment.
 
 ### Every staircase leaves enough time
 
@@ -66,7 +76,7 @@ tower, never twice within 150 ms. It also plays beside the menu.
   tower, with all its taps out by the same amount, up to 50 ms. On the first four staircases it wins
   after a sample of waits up to 5 s. It wins fifty rides with each tap up to 60 ms out, and its key
   presses win the hardest staircase in the real page. There, someone who watches for 3 s has no time
-  to take the towers one by one, though someone who joins in at once has.
+  to take the towers one by one.
 
 ### The closing map shows where each rider really ended up
 
@@ -81,11 +91,16 @@ tower, never twice within 150 ms. It also plays beside the menu.
   by hand. One is on the first staircase. The other is on the last, and has riders at all five termini
   and in the Fridge. For that ride, and a perfect one on each of the middle three, every rider's shirt
   and every line's color is read back from the canvas. A crowd of any size fits beside its terminus.
-- **Not checked:** the words that are painted on a canvas, and the riders' walk across the map.
+- **Tested, of seeing it:** the whole map stays in view in thirteen sizes of window. Its buttons do
+  nothing for two seconds, so that a stray press of any kind can't skip it.
+- **Checked only by eye:** the words that are painted on a canvas, and the riders' walk across the map.
 
 ### Also
 
-- **Proved:** noting a ride never lowers a record. Saving and loading records is only tested.
+- **Proved:** noting a ride never lowers a record, nor changes another staircase's. Working out stars
+  can't fail, whatever number was saved. Saving and loading records is only tested.
+- **Tested:** taps are asked for only at open doors, and for just the towers that want them. The board
+  fits thirteen sizes of window, from 320 pixels wide. A key that's held down counts once.
 - **Tested:** which notes are asked for at the first station, that every tower's hum swells on its
   beat, and that muting stops the sound. Nobody has listened to the sound itself.
 - **Checked at run time:** that no number overflows, that each index is in range, and that a party has
