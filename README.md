@@ -11,13 +11,6 @@ want that line. Tap in time with the right tower until it flings them home.
 
 It's written in Stet, whose pages are experimental. It has been tried only in Chromium.
 
-## A question for the owner
-
-Should an interchange force two rhythms at once, or only ask for them? The last staircase waits 16 s at
-each station, which leaves time to watch for 3 s and then tap for both towers. Someone who joins in at
-once can take them one by one instead. A shorter wait would stop more of those, but would also strand
-riders for some players who watch a sway or two and then keep perfect time.
-
 ## How to play
 
 **Space**, a click or a touch squeezes the castle. During a ride, **Esc** pauses and **M** mutes.
@@ -62,6 +55,10 @@ if it comes within a quarter of a second of the last.
   cross can still overlap for a moment.
 
 ### Every staircase leaves enough time
+
+An interchange asks for two rhythms, and needn't force them. Enough time comes first. So the last
+staircase waits 16 s at each station, which leaves time to watch for 3 s and then tap for both towers,
+though someone who joins in at once can take them one by one instead.
 
 A stand-in player, the conductor, watches each station for a second and then taps for every wanted
 tower, never twice within 150 ms. It also plays beside the menu.
