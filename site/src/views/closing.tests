@@ -166,6 +166,27 @@ test "on the middle three staircases, a perfect ride's map has every rider at ho
   }
 }
 
+fn after_an_idle_ride(staircase: Staircase) -> BrowserTab {
+  tab = Twin(open_tab("/"), staircase).tab
+  sit_out_the_ride(tab)
+  wait(4s)
+  tab
+}
+
+test "on the last two staircases, the ways that cross the most lines show every bend" {
+  set_time_limit(5m)
+  (staircase, ways) = each(
+    (Staircase.midnight, [(0, Line.blueberry), (4, :blueberry), (4, :raspberry)]),
+    (Staircase.bombe, [(3, Line.raspberry), (5, :blueberry), (5, :lemon)]),
+  )
+  tab = after_an_idle_ride(staircase)
+  for (station, line) in ways {
+    bends = line_route(Ride(staircase), station, line)[1..5]
+    seen = bends.map(bend => letter_for(on_map(tab, bend), track_colors))
+    expect seen.join("") == line.letter().repeat(4)
+  }
+}
+
 test "a stray tap doesn't skip the map, and a later one goes on to the next staircase" {
   set_time_limit(3m)
   tab = after_a_mixed_ride()
