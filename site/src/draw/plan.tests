@@ -1,6 +1,7 @@
 import ../rules/outcome { destinations }
 import ../rules/passengers { tally }
 import ../rules/staircases { Staircase }
+import ./point { along }
 
 test "every rider has a place on the map, even if they all end up together" {
   ride = Ride(Staircase.all[each(0..5)])
@@ -48,6 +49,39 @@ test "each line runs from its station to its own terminus" {
       route = line_route(ride, index, line)
       expect route[0].distance(station_spot(ride, index)) < 7.0
       expect route.last() == destination_spot(ride, :terminus(line))
+    }
+  }
+}
+
+fn ways(ride: Ride) -> List<(Line, List<Point>)> {
+  var found = List<(Line, List<Point>)>()
+  for index, station in ride.stations {
+    for line in station.lines { found.push((line, line_route(ride, index, line))) }
+  }
+
+  found
+}
+
+fn distance_to_route(spot: Point, route: [Point]) -> F64 {
+  List.filled_by(1000, i => along(route, F64(i) / 999.0).distance(spot)).min()
+    else panic("no route")
+}
+
+// A line is 9 wide, and 14 with its margin of paper, so one that's 11.5 away covers none of
+// another.
+test "every bend and fork is clear of the other lines, the express, the stations and the termini" {
+  ride = Ride(Staircase.all[each(0..5)])
+  for (line, route) in ways(ride) {
+    for bend in route[1..route.size - 1] {
+      for (other, other_route) in ways(ride) {
+        if other != line { expect distance_to_route(bend, other_route) > 11.5 }
+      }
+
+      // The stations are on the express, and a line leaves its own by more than a stub.
+      expect distance_to_route(bend, express_route(ride)) > 30.0
+
+      // A terminus's sign reaches just over 28 from its middle.
+      for place in destinations(ride) { expect bend.distance(destination_spot(ride, place)) > 32.7 }
     }
   }
 }

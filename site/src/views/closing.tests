@@ -168,7 +168,11 @@ test "on the middle three staircases, a perfect ride's map has every rider at ho
 
 fn after_an_idle_ride(staircase: Staircase) -> BrowserTab {
   tab = Twin(open_tab("/"), staircase).tab
+
+  // A small stage is much quicker to paint.
+  tab.resize(320, 200)
   sit_out_the_ride(tab)
+  tab.resize(1280, 800)
   wait(4s)
   tab
 }
@@ -184,6 +188,36 @@ test "on the last two staircases, the ways that cross the most lines show every 
     bends = line_route(Ride(staircase), station, line)[1..5]
     seen = bends.map(bend => letter_for(on_map(tab, bend), track_colors))
     expect seen.join("") == line.letter().repeat(4)
+  }
+}
+
+// Follows a straight stretch of a line a pixel at a time, with a "#" wherever it can be seen.
+fn trace_stretch(tab: BrowserTab, line: Line, from: Point, to: Point) -> Text {
+  steps = from.distance(to).to_int_clamped() + 1
+  pixels = List.filled_by(steps + 1, i => on_map(tab, from.toward(to, F64(i) / F64(steps))))
+  pixels.map(it => if is_color(it, track_colors[Int(line)]) { "#" } else { " " }).join("")
+}
+
+test "on every map, a line is hidden only where it goes straight under one other" {
+  set_time_limit(5m)
+  ride = Ride(Staircase.all[each(0..5)])
+  tab = after_an_idle_ride(ride.staircase)
+  for index, station in ride.stations {
+    for line in station.lines {
+      // The ends are under the station's dot and the terminus's sign.
+      var route = line_route(ride, index, line)
+      route[0].x += 18.0
+      route[route.size - 1].x -= 30.0
+      for i in 1..route.size {
+        seen = trace_stretch(tab, line, route[i - 1], route[i])
+        if not seen.has(' ') { continue }
+
+        // It shows well past each bend, in no scraps, and with no gap that's wider than a bridge.
+        expect seen.starts_with("#") and seen.ends_with("#")
+        for piece in seen.words() { expect piece.size >= 8 }
+        expect not seen.contains(" ".repeat(18))
+      }
+    }
   }
 }
 
