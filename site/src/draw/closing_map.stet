@@ -4,11 +4,13 @@ import ../rules/outcome { Destination, arrivals, destinations }
 import ../rules/passengers { Tally, tally }
 import ../rules/ride { Ride }
 import ./brush {
-  Pen, disc, express_orange, fit_canvas, ink, label, paper, placed, station_dot, stroke, tint,
+  Pen, disc, express_orange, fit_canvas, ink, label, paper, placed, slab, station_dot, stroke, tint,
   track,
 }
 import ./layout { Frame }
-import ./plan { destination_spot, express_route, line_route, map_size, station_spot, tread, yard }
+import ./plan {
+  destination_spot, express_route, line_route, line_routes, map_size, station_spot, tread, yard,
+}
 import ./point { along, at, eased }
 import ./riders { Mood, draw_rider }
 import ./stairs { draw_grid, draw_terminus }
@@ -29,21 +31,30 @@ pub fn draw_closing_map(pen: Pen, frame: Frame) {
 }
 
 fn draw_network(pen: Pen, ride: Ride) {
-  // The lines are drawn one at a time, with a margin of paper, so that crossings look like bridges.
-  for line in ride.staircase.lines() {
-    for (width, color) in [(14.0, "{paper}"), (9.0, tint(line, lightness: 50.0))] {
-      for index, station in ride.stations {
-        if station.lines.has(line) { track(pen, line_route(ride, index, line), width, color) }
-      }
-    }
-  }
-
+  draw_lines(pen, ride)
   track(pen, express_route(ride), 18.0, ink)
   track(pen, express_route(ride), 12.0, express_orange)
   for index, station in ride.stations {
     spot = station_spot(ride, index)
     station_dot(pen, spot - at(2.0, 0.0), 9.0 + 3.0 * F64(station.lines.size))
-    label(pen, station.name, spot - at(tread + 16.0, 0.0), 18.0, ink, align: :right)
+    label(pen, station.name, spot - at(tread(ride) + 16.0, 0.0), 18.0, ink, align: :right)
+  }
+}
+
+fn draw_lines(pen: Pen, ride: Ride) {
+  routes = line_routes(ride)
+  for (line, route) in routes { track(pen, route, 9.0, tint(line, lightness: 50.0)) }
+
+  // Level stretches are drawn again on a margin of paper, as bridges. So only a column ever passes
+  // under another line, and its crossings are far apart.
+  for (_, route) in routes {
+    for (from, to) in [(route[0], route[1]), (route[4], route[5])] {
+      slab(pen, from.toward(to, 0.5), at(to.x - from.x, 12.0), 0.0, paper)
+    }
+  }
+
+  for (line, route) in routes {
+    for arm in [route[..3], route[3..]] { track(pen, arm, 9.0, tint(line, lightness: 50.0)) }
   }
 }
 

@@ -5,10 +5,16 @@ import ../rules/ride { Ride }
 import ./point { Point, at }
 
 pub const map_size = at(820.0, 780.0)
-pub const tread = 36.0
 
+// Every staircase is equally wide, which leaves the lines their room however many stations it has.
+pub fn tread(ride: Ride) -> F64 { 144.0 / F64(ride.stations.size) }
+
+// These heights keep a line that leaves a station clear of any that turns off for a terminus.
 pub fn station_spot(ride: Ride, station: Int) -> Point {
-  at(230.0 + tread * F64(station), 62.0 + 440.0 * F64(station) / F64(ride.stations.size - 1))
+  at(
+    194.0 + tread(ride) * F64(station + 1),
+    57.0 + 400.0 * F64(station) / F64(ride.stations.size - 1),
+  )
 }
 
 // The express turns down a step at each station, and ends at the depot.
@@ -16,7 +22,7 @@ pub fn express_route(ride: Ride) -> List<Point> {
   var route = List<Point>()
   for station in 0..ride.stations.size {
     spot = station_spot(ride, station)
-    route.extend([spot - at(tread, 0.0), spot])
+    route.extend([spot - at(tread(ride), 0.0), spot])
   }
 
   [route[0] - at(0.0, 44.0)] + route + [destination_spot(ride, :depot)]
@@ -41,14 +47,15 @@ pub fn destination_spot(ride: Ride, place: Destination) -> Point {
   }
 }
 
-// A line's way from a station to its terminus. Each line has a column of its own to run up or down.
+// A line's way from a station to its terminus. Each line has a column of its own to run up or down,
+// with room for a bend between it and the next.
 pub fn line_route(ride: Ride, station: Int, line: Line) -> List<Point> {
   row = row_of(ride, line)
   side = ride.stations[station].lines.sum(other => (row - row_of(ride, other)).clamp(-1, 1))
-  start = station_spot(ride, station) + at(0.0, 6.0 * F64(side))
+  start = station_spot(ride, station) + at(0.0, 11.0 * F64(side))
   end = destination_spot(ride, :terminus(line))
-  column = 500.0 - 62.0 * F64(row) / F64(ride.castle.towers.size - 1)
-  bevel = ((end.y - start.y) / 2.0).clamp(-12.0, 12.0)
+  column = 498.0 - 112.0 * F64(row) / F64(ride.castle.towers.size - 1)
+  bevel = ((end.y - start.y) / 2.0).clamp(-10.0, 10.0)
   [
     start,
     at(column - bevel.abs(), start.y),
@@ -57,6 +64,16 @@ pub fn line_route(ride: Ride, station: Int, line: Line) -> List<Point> {
     at(column + bevel.abs(), end.y),
     end,
   ]
+}
+
+// Every line's way from each of its stations.
+pub fn line_routes(ride: Ride) -> List<(Line, List<Point>)> {
+  var routes = List<(Line, List<Point>)>()
+  for index, station in ride.stations {
+    for line in station.lines { routes.push((line, line_route(ride, index, line))) }
+  }
+
+  routes
 }
 
 // The ground on which a destination's riders stand.

@@ -47,19 +47,11 @@ test "each line runs from its station to its own terminus" {
   for index, station in ride.stations {
     for line in station.lines {
       route = line_route(ride, index, line)
-      expect route[0].distance(station_spot(ride, index)) < 7.0
+      aside = if station.lines.size == 1 { 0.0 } else { 11.0 }
+      expect route[0].distance(station_spot(ride, index)) == aside
       expect route.last() == destination_spot(ride, :terminus(line))
     }
   }
-}
-
-fn ways(ride: Ride) -> List<(Line, List<Point>)> {
-  var found = List<(Line, List<Point>)>()
-  for index, station in ride.stations {
-    for line in station.lines { found.push((line, line_route(ride, index, line))) }
-  }
-
-  found
 }
 
 fn distance_to_route(spot: Point, route: [Point]) -> F64 {
@@ -67,14 +59,13 @@ fn distance_to_route(spot: Point, route: [Point]) -> F64 {
     else panic("no route")
 }
 
-// A line is 9 wide, and 14 with its margin of paper, so one that's 11.5 away covers none of
-// another.
+// A line is 9 wide, so one that's 18 away leaves a line's width of paper between them.
 test "every bend and fork is clear of the other lines, the express, the stations and the termini" {
   ride = Ride(Staircase.all[each(0..5)])
-  for (line, route) in ways(ride) {
+  for (line, route) in line_routes(ride) {
     for bend in route[1..route.size - 1] {
-      for (other, other_route) in ways(ride) {
-        if other != line { expect distance_to_route(bend, other_route) > 11.5 }
+      for (other, other_route) in line_routes(ride) {
+        if other != line { expect distance_to_route(bend, other_route) > 18.0 }
       }
 
       // The stations are on the express, and a line leaves its own by more than a stub.
