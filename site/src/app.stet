@@ -1,5 +1,6 @@
 // The Jelly Castle Express: tap in time with one tower to fling its riders home.
 import widgets/shortcuts { Command }
+import ./draw/words { NoProofreader, Proofreader }
 import ./frames { Frames, ScreenFrames }
 import ./game
 import ./sound/band
@@ -8,7 +9,7 @@ import ./views/closing { Closing }
 import ./views/menu { Menu }
 import ./views/riding { Riding }
 
-with Frames = ScreenFrames {}, Speaker = WebSpeaker {}
+with Frames = ScreenFrames {}, Speaker = WebSpeaker {}, Proofreader = NoProofreader {}
 
 type Shortcut = squeeze | pause | mute
 

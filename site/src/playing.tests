@@ -1,6 +1,7 @@
 // What the page tests share.
 import test_tabs { BoundingBox, BrowserTab, TestColor, css, open_tab, role, wait }
 import ./rules/conductor { Conductor }
+import ./rules/lines { Line }
 import ./rules/ride { Ride }
 import ./rules/staircases { Staircase }
 
@@ -41,6 +42,13 @@ pub fn announced(tab: BrowserTab) -> Text { tab.texts(role(:status)).join("") }
 pub fn is_color(pixel: TestColor, color: Int) -> Bool {
   differences = [pixel.r - (color >> 16), pixel.g - ((color >> 8) & 0xff), pixel.b - (color & 0xff)]
   pixel.a == 255 and differences.all(it => it.abs() <= 8)
+}
+
+// A small stage is quicker to paint, so the window is enlarged only for the map.
+pub fn small_tab() -> BrowserTab {
+  tab = open_tab("/")
+  tab.resize(320, 200)
+  tab
 }
 
 pub fn sit_out_the_ride(tab: BrowserTab) {
@@ -90,13 +98,33 @@ pub fn Twin.wait_until(edit self, stop: Int, ticks: Int) {
   @let_page_catch_up()
 }
 
+// Plays to the end of the ride, and taps whenever the doors are open and `taps_now` says so.
+pub fn Twin.play_on(edit self, taps_now: fn(Ride) -> Bool) {
+  while @ride.phase != :ended {
+    if taps_now(@ride) and @ride.phase == :calling { @squeeze() }
+    @tick()
+  }
+}
+
 // Starts a staircase from the menu, and presses Space whenever the conductor would.
 pub fn play_well(tab: BrowserTab, staircase: Staircase) {
   var twin = Twin(tab, staircase), conductor = Conductor()
-  while twin.ride.phase != :ended {
-    if conductor.taps_now(twin.ride) { twin.squeeze() }
-    twin.tick()
-  }
+  twin.play_on(ride => conductor.taps_now(ride))
+}
+
+// Lemon is flung at Lantern Junction, and Raspberry at Last Orders. The other stops go well.
+pub fn play_midnight_with_mishaps(tab: BrowserTab) -> Twin {
+  var twin = Twin(tab, :midnight), conductor = Conductor()
+  twin.play_on(ride => {
+    is_on_beat = conductor.taps_now(ride)
+    match ride.stop {
+      0 => ride.phase_ticks % Line.lemon.period == 0
+      3 => ride.phase_ticks % Line.raspberry.period == 0
+      else => is_on_beat
+    }
+  })
+
+  twin
 }
 
 // Phones and tablets held both ways, and windows on both sides of each change of layout.

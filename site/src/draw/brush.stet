@@ -3,6 +3,7 @@ import browser
 import math { tau }
 import ../rules/lines { Line }
 import ./point { Point, at }
+import ./words { paint_word }
 
 pub type Pen = CanvasRenderingContext2D
 
@@ -108,7 +109,7 @@ pub fn label(
   pen.text_align = align
   pen.text_baseline = :middle
   pen.fill_style = color
-  pen.fill_text(text, place.x, place.y)
+  paint_word(pen, text, place)
 }
 
 pub fn line_badge(pen: Pen, line: Line, center: Point, radius: F64) {

@@ -2,22 +2,16 @@ import test_tabs { BrowserTab, TestColor, css, open_tab, role, wait }
 import ../draw/plan { destination_spot, line_route, yard }
 import ../draw/point { Point, at }
 import ../playing {
-  Twin, after_a_mixed_ride, figures, is_color, is_in_window, play_well, sit_out_the_ride,
-  window_sizes,
+  Twin, after_a_mixed_ride, figures, is_color, is_in_window, play_midnight_with_mishaps, play_well,
+  sit_out_the_ride, small_tab, window_sizes,
 }
-import ../rules/conductor { Conductor }
+import ../reading { on_map }
 import ../rules/lines { Line }
 import ../rules/outcome { Destination }
 import ../rules/ride { Ride }
 import ../rules/staircases { Staircase }
 
 with test_tabs
-
-// The color at a point of the map, which is 820 by 780, on a canvas of 800 by 800.
-fn on_map(tab: BrowserTab, spot: Point) -> TestColor {
-  scale = 800.0 / 820.0
-  tab.color_at(css(".map"), spot.x * scale, 400.0 + (spot.y - 390.0) * scale)
-}
 
 fn costume_at(tab: BrowserTab, x: F64, y: F64) -> Text {
   TestColor { r, g, b, a } = on_map(tab, at(x, y))
@@ -102,20 +96,7 @@ fn expect_network(tab: BrowserTab, ride: Ride) {
 test "after mishaps at interchanges, the map has every rider at all five termini and the Fridge" {
   set_time_limit(5m)
   tab = open_tab("/")
-  var twin = Twin(tab, :midnight), conductor = Conductor()
-  while twin.ride.phase != :ended {
-    // Lemon is flung at Lantern Junction, and Raspberry at Last Orders. The other stops go well.
-    is_on_beat = conductor.taps_now(twin.ride)
-    taps = match twin.ride.stop {
-      0 => twin.ride.phase_ticks % Line.lemon.period == 0
-      3 => twin.ride.phase_ticks % Line.raspberry.period == 0
-      else => is_on_beat
-    }
-
-    if taps and twin.ride.phase == :calling { twin.squeeze() }
-    twin.tick()
-  }
-
+  twin = play_midnight_with_mishaps(tab)
   sit_out_the_ride(tab)
   wait(4s)
   ride = twin.ride
@@ -167,10 +148,7 @@ test "on the middle three staircases, a perfect ride's map has every rider at ho
 }
 
 fn after_an_idle_ride(staircase: Staircase) -> BrowserTab {
-  tab = Twin(open_tab("/"), staircase).tab
-
-  // A small stage is much quicker to paint.
-  tab.resize(320, 200)
+  tab = Twin(small_tab(), staircase).tab
   sit_out_the_ride(tab)
   tab.resize(1280, 800)
   wait(4s)

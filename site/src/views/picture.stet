@@ -4,6 +4,7 @@ import ../draw/beats { draw_beats }
 import ../draw/closing_map { draw_closing_map }
 import ../draw/layout { Frame }
 import ../draw/stage { draw_stage }
+import ../draw/words { proofread }
 import ../frames { Frames }
 import ../game
 
@@ -17,11 +18,11 @@ fn animate(canvas: HTMLCanvasElement, subject: Subject) {
   pen = canvas.get_context("2d") else return
   loop {
     frame = Frame { ride: game.current, spare: game.spare }
-    match subject {
+    proofread(subject.name, () => match subject {
       :stage => draw_stage(pen, frame)
       :beats => draw_beats(pen, frame)
       :closing_map => draw_closing_map(pen, frame)
-    }
+    })
 
     game.catch_up(Frames.time_of(await Window.next_frame()))
   }
