@@ -92,6 +92,11 @@ pub fn Twin.squeeze(edit self) {
   @ride.squeeze()
 }
 
+pub fn Twin.wait_ticks(edit self, ticks: Int) {
+  for _ in 0..ticks { @tick() }
+  @let_page_catch_up()
+}
+
 // Waits, with no taps, until the castle has been at this stop for this many ticks.
 pub fn Twin.wait_until(edit self, stop: Int, ticks: Int) {
   while @ride.stop < stop or @ride.phase != :calling or @ride.phase_ticks < ticks { @tick() }

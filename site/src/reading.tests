@@ -26,8 +26,7 @@ pub fn words_on(edit twin: Twin, subject: Subject) -> List<Word> {
   twin.let_page_catch_up()
   earlier = Proofreader.read.calls.size
   Proofreader.is_looking = true
-  twin.tick()
-  twin.let_page_catch_up()
+  twin.wait_ticks(1)
   Proofreader.is_looking = false
   frame = Proofreader.read.calls[earlier..].last_where(it => it.args.picture == subject.name)
   frame?.args.words else panic("the picture wasn't painted")
@@ -52,6 +51,7 @@ pub fn is_showing(tab: BrowserTab, subject: Subject, word: Word) -> Bool {
 }
 
 // In the order of the lines, from Raspberry to Mint.
+pub const shirt_colors = [0xf5477b, 0x47b2f5, 0xf5d047, 0xaa47f5, 0x47f59e]
 pub const emblems = ["🏖️", "✈️", "🎺", "🔭", "🦒"]
 
 // An emblem has colors of its own, so `is_showing` can't look for its ink.

@@ -1,9 +1,12 @@
 // These read the closing map back from the page.
-import test_tabs
-import ../playing { Twin, play_midnight_with_mishaps, small_tab }
-import ../reading { Reader, emblems, is_emblem, is_showing, map_pixel, words_on }
+import test_tabs { BrowserTab }
+import ../playing { Twin, is_color, play_midnight_with_mishaps, small_tab }
+import ../reading {
+  Reader, emblems, is_emblem, is_showing, map_pixel, on_map, shirt_colors, words_on,
+}
 import ../rules/conductor { Conductor }
 import ../rules/lines { Line }
+import ../rules/parties { Party }
 import ../rules/staircases { Staircase }
 import ./point { Point }
 import ./words { Proofreader, Word }
@@ -16,7 +19,7 @@ fn trifle_with_mishaps() -> Twin {
   for stop, gap in [86, 132] {
     twin.wait_until(stop, 0)
     for _ in 0..6 {
-      for _ in 0..gap { twin.tick() }
+      twin.wait_ticks(gap)
       twin.squeeze()
     }
   }
@@ -50,7 +53,7 @@ data MapWords { stations: List<Text>, places: List<Text> }
 fn read_map(take twin: Twin) -> MapWords {
   twin.let_page_catch_up()
   twin.tab.resize(1280, 800)
-  for _ in 0..400 { twin.tick() }
+  twin.wait_ticks(400)
   words = words_on(edit twin, :closing_map).sorted_by(it => (is_emblem(it), it.center.y))
   for word in words {
     expect is_emblem(word) or is_showing(twin.tab, :closing_map, word)
@@ -118,4 +121,101 @@ test "after a sloppy ride on any staircase, every word on the map is true" {
   })
 
   expect map.places == termini + ["Fridge / {count_by_hand(ride, none)} / 🧊"]
+}
+
+data Walker { party: Party, feet: Point, scale: F64, is_on_track: Bool }
+
+// Where every rider should be by now, going by their party's exit. A crowd sets off one by one in
+// the map's first second, and each walk takes 1.8 seconds.
+fn walkers(ride: Ride) -> List<Walker> {
+  var found = List<Walker>()
+  for index, passenger in ride.passengers {
+    (way, place) = match passenger.exit {
+      some(exit) => (line_route(ride, exit.station, exit.line), Destination.terminus(exit.line))
+      none => (express_route(ride), Destination.depot)
+    }
+
+    companions = ride.passengers.map(it => {
+      if it.exit?.line == passenger.exit?.line { it.party.riders } else { 0 }
+    })
+
+    (ahead, crowd) = (companions[..index].sum(), companions.sum())
+    ground = yard(ride, place)
+    scale = ground.scale(crowd)
+    for rider in ahead..ahead + passenger.party.riders {
+      progress = eased((F64(ride.phase_ticks) / 100.0 - F64(rider) / F64(crowd)) / 1.8)
+      feet = along(copy way + [ground.feet(rider, scale)], progress)
+      is_on_track = 0.05 < progress < 0.6
+      found.push(Walker { party: passenger.party, feet, scale, is_on_track })
+    }
+  }
+
+  found
+}
+
+// In a close file only a sliver of each shirt shows, so this looks right across it.
+fn is_in_sight(tab: BrowserTab, walker: Walker) -> Bool {
+  across = List.filled_by(7, i => walker.feet + at(5.0 - 1.5 * F64(i), -8.0) * walker.scale)
+  across.any(it => is_color(on_map(tab, it), shirt_colors[Int(walker.party.line)]))
+}
+
+// The shirt of whoever stands here. This takes three pixels, since an edge can blend to any color.
+fn shirt_over(tab: BrowserTab, feet: Point) -> Line? {
+  pixel = on_map(tab, feet - at(0.0, 6.0))
+  index = try shirt_colors.find_where(it => is_color(pixel, it))
+  is_patch =
+    [at(2.0, 6.0), at(0.0, 4.0)].all(it => is_color(on_map(tab, feet - it), shirt_colors[index]))
+  if is_patch { Line.all[index] } else { none }
+}
+
+// Watches all the tracks as the map opens, and returns each shirt that it sees, and where. Every
+// party has to be seen on its own way, and no shirt anywhere that its riders shouldn't be.
+fn watch_the_walk(take twin: Twin) -> List<(Line, Point)> {
+  twin.let_page_catch_up()
+  twin.tab.resize(1280, 800)
+  tracks = line_routes(twin.ride).map(((_, route)) => route) + [express_route(twin.ride)]
+  posts = tracks.flat_map(route => List.filled_by(30, i => along(route, F64(i) / 29.0)))
+  var sightings = List<(Line, Point)>(), parties_seen = Set<Text>()
+  for _ in 0..14 {
+    twin.wait_ticks(18)
+    expected = walkers(twin.ride)
+    for walker in expected.filter(it => it.is_on_track) {
+      if is_in_sight(twin.tab, walker) { parties_seen.add(walker.party.name) }
+    }
+
+    for post in posts {
+      shirt = shirt_over(twin.tab, post) else continue
+      expect expected.any(it => it.party.line == shirt and it.feet.distance(post) < 13.0 * it.scale)
+      sightings.push((shirt, post))
+    }
+  }
+
+  expect twin.ride.passengers.filter(it => not parties_seen.has(it.party.name)) == []
+  sightings
+}
+
+fn seen_near(sightings: [(Line, Point)], spot: Point) -> List<Line> {
+  Line.all.filter(
+    line => sightings.any(((shirt, post)) => shirt == line and post.distance(spot) < 30.0)
+  )
+}
+
+test "after mishaps on Trifle Steps, the band walks the Blueberry Line and not its own" {
+  set_time_limit(5m)
+  twin = trifle_with_mishaps()
+  (ride, sightings) = (twin.ride, watch_the_walk(twin))
+
+  leaving = List.filled_by(4, i => seen_near(sightings, station_spot(ride, i) + at(60.0, 0.0)))
+  expect leaving == [[:lemon], [:raspberry], [], []]
+
+  // These are the ways into the Seaside, the Airport, the Bandstand and the Fridge.
+  arriving = destinations(ride).map(place => seen_near(sightings, destination_spot(ride, place)))
+  expect arriving == [[:raspberry], [:lemon], [], [:blueberry]]
+}
+
+test "after a sloppy ride on any staircase, every party walks the way that it really went" {
+  set_time_limit(5m)
+  twin = sloppy_ride(Staircase.all[each(0..5)])
+  expect twin.ride.passengers.any(it => it.fate() == :astray)
+  _ = watch_the_walk(twin)
 }
