@@ -2,14 +2,16 @@
 import math { tau }
 import test_tabs { BoundingBox, BrowserTab, TestColor, css, open_tab, wait }
 import ../playing { Twin, announced, at_first_station, figures, is_color }
+import ../reading { Reader, emblems, is_emblem, is_showing, terminus_colors, words_on }
 import ../rules/conductor { Conductor }
 import ../rules/lines { Line }
-import ../rules/ride { Ride }
-import ../rules/staircases { Staircase }
-import ./layout { spine }
+import ../rules/ride { Ride, flop_ticks }
+import ../rules/staircases { Staircase, Station }
+import ./layout { branch, spine }
 import ./point { Point, upward }
+import ./words { Proofreader, Word }
 
-with test_tabs
+with test_tabs, Proofreader = Reader {}
 
 fn is_blueberry(color: TestColor) -> Bool {
   color.b > 220 and 150 < color.g < 210 and color.r < 120
@@ -19,11 +21,13 @@ type Stage { tab: BrowserTab, box: BoundingBox }
 
 fn Stage.new(tab: BrowserTab) -> Stage { Stage { tab, box: tab.bounding_box(css(".stage")) } }
 
-// The color at `x` to the right of the castle's middle, and `y` above the landing.
+// A spot is `x` to the right of the castle's middle, and `y` above the landing.
+fn Stage.pixel(self, spot: Point) -> Point {
+  at(@box.width, @box.height) / 2.0 + at(spot.x - 98.0, 190.0 - spot.y) * @box.height / 630.0
+}
+
 fn Stage.color_at(self, spot: Point) -> TestColor {
-  middle = at(@box.width, @box.height) / 2.0
-  pixel = middle + at(spot.x - 98.0, 190.0 - spot.y) * @box.height / 630.0
-  @tab.color_at(css(".stage"), pixel.x, pixel.y)
+  @tab.color_at(css(".stage"), @pixel(spot).x, @pixel(spot).y)
 }
 
 // The color this far from the middle of Blueberry's hoop, which is 390 above the landing.
@@ -248,4 +252,88 @@ test "however far a tower swings, its lollipop is in the part of the stage that 
       expect offset.y.abs() + 15.0 < view_size.y / 2.0
     }
   }
+}
+
+// The words that can be seen within `reach` of a spot.
+fn Stage.text_near(self, words: [Word], spot: Point, reach: F64 = 5.0) -> Text {
+  near = words.filter(it => it.center.distance(@pixel(spot)) < reach)
+  near.filter(it => is_emblem(it) or is_showing(@tab, :stage, it)).map(it => it.text).join(" ")
+}
+
+fn Stage.name_board(self, words: [Word]) -> Text { @text_near(words, at(0.0, -65.0), reach: 60.0) }
+
+// What's written at the end of a line's branch, where the sign has to have that line's color.
+fn Stage.sign(self, words: [Word], station: Station, line: Line) -> Text {
+  end = branch(station, line)[3]
+  expect is_color(@color_at(at(end.x, 30.0 - end.y)), terminus_colors[Int(line)])
+  @text_near(words, at(end.x, 26.0 - end.y), reach: 50.0)
+}
+
+// Turns a point that's measured from the castle's origin into a spot on the stage.
+fn off_castle(point: Point) -> Point { at(point.x, 9.0 - point.y) }
+
+// Expects the strip to have a row of beads for each of these lines, with its color and this letter.
+fn expect_beads(edit twin: Twin, rows: [(Line, Str)]) {
+  words = words_on(edit twin, :beats)
+  box = twin.tab.bounding_box(css(".beats"))
+  for lane, (line, letter) in rows {
+    height = box.height / F64(rows.size)
+    beads = words.filter(it => (it.center.y / height).floor() == F64(lane))
+    expect beads.all(it => it.text == letter)
+
+    // The others are behind the strip's hoop, or off its ends.
+    in_view = beads.filter(it => 95.0 < it.center.x < box.width - 15.0)
+    expect in_view.size >= 2
+    for bead in in_view {
+      expect is_showing(twin.tab, :beats, bead)
+      expect is_badge(line, bead.center, 12.0, it => twin.tab.color_at(css(".beats"), it.x, it.y))
+    }
+  }
+}
+
+test "at Confetti Common, the lollipops, the beads and the signs all read as they should" {
+  set_time_limit(3m)
+  var twin = Twin(open_tab("/"), :midnight)
+  stage = Stage(twin.tab)
+  twin.wait_until(2, 299)
+  words = words_on(edit twin, :stage)
+  lollipops =
+    Line.all.map(line => lollipop_spot(line, 0.25 * (tau * 300.0 / F64(line.period)).sin()))
+  expect lollipops.map(spot => stage.text_near(words, spot)) == ["R", "B", "L", "G", "M"]
+  expect stage.name_board(words) == "Confetti Common"
+  expect stage.sign(words, twin.ride.stations[2], :grape) == "🔭 Observatory"
+  expect stage.sign(words, twin.ride.stations[2], :mint) == "🦒 Zoo"
+  expect_beads(edit twin, [(:grape, "G"), (:mint, "M")])
+}
+
+const letters = ["R", "B", "L", "G", "M"]
+
+test "on every landing of every staircase, each letter and each sign is its own" {
+  set_time_limit(5m)
+  var twin = Twin(open_tab("/"), Staircase.all[each(0..5)]), conductor = Conductor()
+  stage = Stage(twin.tab)
+  expect stage.name_board(words_on(edit twin, :stage)) == twin.ride.staircase.title
+  for stop, station in copy twin.ride.stations {
+    twin.wait_until(stop, 90)
+    words = words_on(edit twin, :stage)
+    expect stage.name_board(words) == station.name
+    for line in station.lines {
+      expect stage.sign(words, station, line) == "{emblems[Int(line)]} {line.terminus}"
+    }
+
+    for tower in twin.ride.castle.towers {
+      spot = off_castle(spine(twin.ride, tower.line, tower.sway.tilt()).lollipop())
+      expect stage.text_near(words, spot) == letters[Int(tower.line)]
+    }
+
+    expect_beads(edit twin, station.lines.map(line => (line, letters[Int(line)])))
+    while twin.ride.phase == :calling {
+      if conductor.taps_now(twin.ride) { twin.squeeze() }
+      twin.tick()
+    }
+  }
+
+  while twin.ride.phase != :flopping { twin.tick() }
+  twin.wait_ticks(flop_ticks - 3)
+  expect stage.name_board(words_on(edit twin, :stage)) == "The Fridge"
 }

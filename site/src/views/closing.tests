@@ -5,7 +5,7 @@ import ../playing {
   Twin, after_a_mixed_ride, figures, is_color, is_in_window, play_midnight_with_mishaps, play_well,
   sit_out_the_ride, small_tab, window_sizes,
 }
-import ../reading { on_map, shirt_colors }
+import ../reading { on_map, shirt_colors, terminus_colors }
 import ../rules/lines { Line }
 import ../rules/outcome { Destination }
 import ../rules/ride { Ride }
@@ -59,7 +59,6 @@ test "the closing map and its list show where each rider really ended up" {
 }
 
 // In the order of the lines, from Raspberry to Mint.
-const terminus_colors = [0xf42a66, 0x2aa6f4, 0xf4c82a, 0x9c2af4, 0x2af48f]
 const track_colors = [0xf20d52, 0x0d9af2, 0xf2c10d, 0x8f0df2, 0x0df280]
 
 // The letter of the line that has this pixel's color, or "." for bare paper.
