@@ -7,7 +7,7 @@ import ../rules/conductor { Conductor }
 import ../rules/lines { Line }
 import ../rules/ride { Ride, flop_ticks }
 import ../rules/staircases { Staircase, Station }
-import ./layout { branch, spine }
+import ./layout { bell_hook, branch, spine }
 import ./point { Point, upward }
 import ./words { Proofreader, Word }
 
@@ -336,4 +336,62 @@ test "on every landing of every staircase, each letter and each sign is its own"
   while twin.ride.phase != :flopping { twin.tick() }
   twin.wait_ticks(flop_ticks - 3)
   expect stage.name_board(words_on(edit twin, :stage)) == "The Fridge"
+}
+
+// A spot on a line's bell, measured from its hook, with y growing downward.
+fn on_bell(ride: Ride, line: Line, x: F64, y: F64) -> Point {
+  off_castle(bell_hook(ride, line) + at(x, y))
+}
+
+// Each bell that shows, as its letter and what it's filled with, from the tallest tower's on.
+fn bells(edit twin: Twin) -> List<Text> {
+  (stage, words) = (Stage(twin.tab), words_on(edit twin, :stage))
+  twin.ride.staircase.lines().filter_map(line => {
+    letter = stage.text_near(words, on_bell(twin.ride, line, 0.0, 15.0))
+    spots = [on_bell(twin.ride, line, 0.0, 4.5), on_bell(twin.ride, line, 9.5, 22.5)]
+    inside = spots.map(it => stage.color_at(it))
+    filling = Line.all.first_where(other => inside.all(it => is_color(it, badge_color(other))))
+    if filling is some(other) { return "{letter} on {other.flavor}" }
+    if letter.is_empty() { return none }
+    if inside.all(it => is_color(it, 0x241650)) { "{letter}, hollow" } else { letter }
+  })
+}
+
+// Which spots around a bell are light, to someone who sees only shades of grey.
+fn light_spots(twin: Twin, line: Line) -> List<Bool> {
+  stage = Stage(twin.tab)
+  List.filled_by(100, i => {
+    pixel =
+      stage.color_at(on_bell(twin.ride, line, 2.0 * F64(i % 10) - 9.0, 2.0 * F64(i / 10) + 5.0))
+    3 * pixel.r + 6 * pixel.g + pixel.b > 1000
+  })
+}
+
+// Taps in time with a tower from the landing on, and stops short of flinging anybody.
+fn wake(edit twin: Twin, stop: Int, line: Line) {
+  for beat in 0..3 {
+    twin.wait_until(stop, line.period * beat)
+    twin.squeeze()
+  }
+
+  twin.wait_ticks(line.period / 2)
+}
+
+test "Lantern Junction has just two bells, a blue one with a B and a purple one with a G" {
+  set_time_limit(3m)
+  var twin = Twin(open_tab("/"), :midnight)
+  twin.wait_until(0, 299)
+  expect bells(edit twin) == ["B on Blueberry", "G on Grape"]
+}
+
+test "Raspberry's warning bell has an R, and even in grey it's unlike its wanted bell" {
+  set_time_limit(3m)
+  var twin = Twin(open_tab("/"), :midnight)
+  wake(edit twin, 0, :raspberry)
+  (seen, warning) = (bells(edit twin), light_spots(twin, :raspberry))
+  twin.wait_until(1, 300)
+  wanted = light_spots(twin, :raspberry)
+  expect List.filled_by(100, i => warning[i] != wanted[i]).count(it => it) > 50
+  expect seen == ["R, hollow", "B on Blueberry", "G on Grape"]
+  expect bells(edit twin) == ["R on Raspberry", "L on Lemon"]
 }
