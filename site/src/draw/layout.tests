@@ -74,7 +74,8 @@ fn distance_to_bell(spot: Point, hook: Point) -> F64 {
   List.filled_by(100, i => along(edge, F64(i) / 100.0).distance(spot)).min() else panic("no edge")
 }
 
-// Any tower can have a bell beside any other's hoop, since one that's waking gets a red bell.
+// Any tower can have a bell beside any other's hoop, since one that's waking gets a warning bell.
+// A lit hoop reaches 24 from its middle, and a bell's outline may add up to 2 to the triangle.
 test "every bell hangs outside every hoop, where its own lollipop touches it only at full tilt" {
   ride = Ride(Staircase.all[each(0..5)])
   for line in ride.staircase.lines() {
@@ -82,7 +83,7 @@ test "every bell hangs outside every hoop, where its own lollipop touches it onl
     expect distance_to_bell(spine(ride, line, 1.0).lollipop(), hook).is_near(16.0, 3.0)
     expect distance_to_bell(spine(ride, line, 0.85).lollipop(), hook) > 20.0
     for other in ride.staircase.lines() {
-      expect distance_to_bell(spine(ride, other, 0.0).lollipop(), hook) > 21.0
+      expect distance_to_bell(spine(ride, other, 0.0).lollipop(), hook) > 26.0
     }
   }
 }

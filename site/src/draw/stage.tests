@@ -395,3 +395,44 @@ test "Raspberry's warning bell has an R, and even in grey it's unlike its wanted
   expect seen == ["R, hollow", "B on Blueberry", "G on Grape"]
   expect bells(edit twin) == ["R on Raspberry", "L on Lemon"]
 }
+
+test "on a castle of any size, each bell shows whose it is and whether it's wanted" {
+  set_time_limit(5m)
+  var twin = Twin(open_tab("/"), each(Staircase.trifle, Staircase.sundae, Staircase.midnight))
+  lines = twin.ride.staircase.lines()
+  var woken = Set<Line>()
+  for stop, station in copy twin.ride.stations {
+    stray = lines.first_where(it => not station.lines.has(it) and not woken.has(it))
+    if stray is some(line) {
+      wake(edit twin, stop, line)
+      woken.add(line)
+
+      // A warning bell has its tower's color only around its edge.
+      expect is_color(
+        Stage(twin.tab).color_at(on_bell(twin.ride, line, -8.0, 26.0)),
+        badge_color(line),
+      )
+    } else {
+      twin.wait_until(stop, 100)
+    }
+
+    expect bells(edit twin) == lines.filter_map(line => {
+      letter = letters[Int(line)]
+      if line == stray { return "{letter}, hollow" }
+      if station.lines.has(line) { "{letter} on {line.flavor}" } else { none }
+    })
+  }
+
+  expect woken.size == lines.size
+}
+
+test "no part of Grape's bell touches Mint's hoop, even when that's lit" {
+  set_time_limit(3m)
+  var twin = Twin(open_tab("/"), :midnight)
+  stage = Stage(twin.tab)
+  twin.wait_until(2, 2 * Line.mint.period)
+  for i in 0..150 {
+    pixel = stage.color_at(lollipop_spot(:mint, 0.0) + upward(tau * F64(i) / 150.0) * 25.0)
+    expect not is_color(pixel, 0xffffff) and not is_color(pixel, badge_color(:grape))
+  }
+}
