@@ -6,9 +6,11 @@ import ../rules/castle { Tower }
 import ../rules/coach { is_waking, wanted_towers }
 import ../rules/lines { Line }
 import ../rules/ride { Ride }
-import ./brush { Pen, disc, fill, gold, ink, label, placed, polyline, ring, tint }
+import ./brush { Pen, disc, fill, ink, label, paper, placed, polyline, ring, slab, stroke, tint }
 import ./layout { Frame, bell_hook, spine }
 import ./point { Point, at }
+
+const warning_red = "#ff5a5a"
 
 pub fn draw_gauges(pen: Pen, frame: Frame) {
   wanted = wanted_towers(frame.ride)
@@ -17,18 +19,17 @@ pub fn draw_gauges(pen: Pen, frame: Frame) {
     draw_hoop(pen, frame.ride, tower)
   }
 
-  // The bells come after, so that a neighbor's glow doesn't wash one out.
-  for tower in frame.ride.castle.towers {
-    if wanted.has(tower) {
-      draw_bell(pen, frame, tower, gold)
-    } else if is_waking(frame.ride, tower) {
-      draw_reach(pen, frame.ride, tower)
-      draw_bell(pen, frame, tower, "#ff5a5a")
-      warning = lollipop(frame.ride, tower.line, frame.tilt(tower)) - at(0.0, 32.0)
-      disc(pen, warning, 12.0, "#ff5a5a")
-      label(pen, "!", warning, 19.0, ink)
-    }
+  waking = frame.ride.castle.towers.filter(it => is_waking(frame.ride, it))
+  for tower in waking {
+    draw_reach(pen, frame.ride, tower)
+    warning = lollipop(frame.ride, tower.line, frame.tilt(tower)) - at(0.0, 32.0)
+    disc(pen, warning, 12.0, warning_red)
+    label(pen, "!", warning, 19.0, ink)
   }
+
+  // The bells come after, so that a neighbor's glow or warning doesn't hide one.
+  for tower in wanted { draw_bell(pen, frame, tower) }
+  for tower in waking { draw_bell(pen, frame, tower, is_warning: true) }
 }
 
 fn lollipop(ride: Ride, line: Line, tilt: F64) -> Point { spine(ride, line, tilt).lollipop() }
@@ -51,16 +52,27 @@ fn draw_hoop(pen: Pen, ride: Ride, tower: Tower) {
   ring(pen, center, 21.0, 4.0 + 2.0 * glow, "white")
 }
 
-fn draw_bell(pen: Pen, frame: Frame, tower: Tower, color: Str) {
+// A bell has its tower's color and letter. A warning bell is hollow, and hangs from a no-entry
+// sign.
+fn draw_bell(pen: Pen, frame: Frame, tower: Tower, is_warning: Bool = false) {
+  color = tint(tower.line, lightness: 66.0)
   knock = (6.0 * (frame.tilt(tower) - 1.0)).clamp(0.0, 1.3)
   placed(pen, bell_hook(frame.ride, tower.line), -knock, 1.0, () => {
-    disc(pen, at(0.0, 0.0), 3.5, color)
-    disc(pen, at(0.0, 27.0), 4.5, "white")
+    disc(pen, at(0.0, -2.0), 3.5, color)
+
+    // The clapper is off to one side, where it clears the next tower's hoop.
+    disc(pen, at(10.5, 27.0), 3.5, "white")
     pen.begin_path()
-    pen.arc(0, 11, 10, pi, 0)
-    pen.quadratic_curve_to(10, 21, 16, 26)
+    pen.arc(0, 11, 11, pi, 0)
+    pen.quadratic_curve_to(11, 21, 16, 26)
     pen.line_to(-16, 26)
-    pen.quadratic_curve_to(-10, 21, -10, 11)
-    fill(pen, color)
+    pen.quadratic_curve_to(-11, 21, -11, 11)
+    fill(pen, if is_warning { ink } else { color })
+    stroke(pen, 3.0, color)
+    label(pen, tower.line.letter(), at(0.0, 16.0), 18.0, if is_warning { paper } else { ink })
+    if is_warning {
+      disc(pen, at(0.0, -9.0), 10.0, warning_red)
+      slab(pen, at(0.0, -9.0), at(14.0, 5.0), 1.0, "white")
+    }
   })
 }

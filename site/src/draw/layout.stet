@@ -126,5 +126,5 @@ pub fn Spine.lollipop(self) -> Point { @point(1.0) + upward(@bend) * stalk_lengt
 
 // A bell hangs high, to clear the next tower's hoop, so the lollipop strikes it on the rim.
 pub fn bell_hook(ride: Ride, line: Line) -> Point {
-  spine(ride, line, 1.0).lollipop() + at(27.0, -38.0)
+  spine(ride, line, 1.0).lollipop() + at(25.0, -41.0)
 }

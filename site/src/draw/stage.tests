@@ -138,11 +138,11 @@ test "every line gets a bell, a hoop that lights on its beat, and its own lane o
     (2, 1, :mint),
   ]
   for (stop, lane, line) in first_calls {
-    (hoop, bell) = (lollipop_spot(line, 0.0), lollipop_spot(line, 1.0) + at(27.0, 20.0))
+    (hoop, bell) = (lollipop_spot(line, 0.0), lollipop_spot(line, 1.0) + at(25.0, 17.0))
     beat = line.period * (2 + 3 * lane)
     for tick in [beat, beat + line.period / 2] {
       twin.wait_until(stop, tick)
-      expect is_color(stage.color_at(bell), 0xffd45e)
+      expect is_color(stage.color_at(bell), badge_color(line))
       expect is_color(stage.color_at(hoop + at(0.0, 21.0)), 0xffffff)
       expect (stage.color_at(hoop + at(-21.0, 21.0)).g > 100) == (tick == beat)
 
@@ -224,7 +224,7 @@ test "at Confetti Common, Grape's bell can be seen while Mint's lollipop is in i
   // A whole bell covers about thirty of these spots, which are just beyond the lollipop's reach.
   corner = lollipop_spot(:grape, 1.0) + at(8.0, -28.0)
   spots = List.filled_by(180, i => corner + at(F64(i % 10), F64(i / 10)) * 4.0)
-  expect spots.count(it => is_color(stage.color_at(it), 0xffd45e)) >= 25
+  expect spots.count(it => is_color(stage.color_at(it), badge_color(:grape))) >= 25
 }
 
 test "on an upright phone, Raspberry's lollipop doesn't swing off the stage" {
