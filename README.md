@@ -15,13 +15,15 @@ It's written in Stet, whose pages are experimental. It has been tried only in Ch
 
 **Space**, a click or a touch squeezes the castle. During a ride, **Esc** pauses and **M** mutes.
 
-At each station, a hoop and a bell appear over the tower that wants to get off. Tap as its lollipop
-swings through the hoop toward the bell. Each time that it reaches the bell, the party on the roof is
-flung. The strip under the stage shows the same sway, with a bead on each coming beat.
+At each station, the tower that wants to get off is given a hoop, and a solid bell with that tower's
+color and letter. Tap as its lollipop swings through the hoop toward the bell. Each time that it
+reaches the bell, the party on the roof is flung. The strip under the stage shows the same sway, with a
+bead on each coming beat.
 
-Rush or drag, and a neighbor swings instead. Its riders take whatever line is at that station, and
-anyone who never gets off spends the night in the Fridge. There are five staircases, and from the
-third on there are interchanges, where two towers want tapping at once.
+Rush or drag, and a neighbor swings instead. It gets a warning bell, which has its letter too, but is
+hollow and hangs from a no-entry sign. If that rings, its riders take whatever line is at that station.
+Anyone who never gets off spends the night in the Fridge. There are five staircases, and from the third
+on there are interchanges, where two towers want tapping at once.
 
 ## The rules that it keeps
 
@@ -51,8 +53,17 @@ if it comes within a quarter of a second of the last.
   interchanges that the conductor plays, each lollipop is seen at its bell as it flings a party home.
   Each line has its bell, its beads and a hoop that lights on the beat. The brass band is drawn on the
   roof, and is seen to leave. A test that only watches the hoop clears the first station.
-- **Tested, of the layout:** no bell hangs in a hoop, and no lollipop swings off the stage. Two that
-  cross can still overlap for a moment.
+- **Tested, of the layout:** no lollipop swings off the stage. Two that cross can still overlap for a
+  moment.
+
+### The stage shows whose bell is whose, and its words are true
+
+- **Tested, of bells:** on castles of three, four and five towers, every tower's wanted bell is read
+  back with its color and letter, and its warning bell as hollow, with its letter. No other tower has
+  one. Raspberry's two bells differ in shades of grey. Each bell hangs where its lollipop strikes it,
+  and clear of every hoop.
+- **Tested, of words:** at every station of every staircase, each lollipop and bead has its own line's
+  letter, and each sign names its own station or terminus.
 
 ### Every staircase leaves enough time
 
@@ -88,9 +99,17 @@ tower, never twice within 150 ms. It also plays beside the menu.
   by hand. One is on the first staircase. The other is on the last, and has riders at all five termini
   and in the Fridge. For that ride, and a perfect one on each of the middle three, every rider's shirt
   and every line's color is read back from the canvas. A crowd of any size fits beside its terminus.
+- **Tested, of its lines:** on every staircase, each line is traced pixel by pixel from each of its
+  stations to its terminus. One that passes under another goes in and comes out on the same straight
+  course, with no bend or fork hidden. A new staircase may need the heights in draw/plan.stet adjusted.
+- **Tested, of its words:** each station and destination has its own name, and each caption counts just
+  the riders who are there. They're read after those two rides with mishaps, and after a sloppy ride on
+  each staircase.
+- **Tested, of the walk:** every party is seen on the way that it really went, and no shirt is seen on
+  a track where its riders shouldn't be. That's watched after the first ride with mishaps, and after
+  the five sloppy ones.
 - **Tested, of seeing it:** the whole map stays in view in thirteen sizes of window. Its buttons do
   nothing for two seconds, so that a stray press of any kind can't skip it.
-- **Checked only by eye:** the words that are painted on a canvas, and the riders' walk across the map.
 
 ### Also
 
@@ -100,6 +119,9 @@ tower, never twice within 150 ms. It also plays beside the menu.
   fits thirteen sizes of window, from 320 pixels wide. A key that's held down counts once.
 - **Tested:** which notes are asked for at the first station, that every tower's hum swells on its
   beat, and that muting stops the sound. Nobody has listened to the sound itself.
+- **How tests read painted words:** the page reports each word that it gives a canvas, and where. The
+  test then finds that word's ink in the pixels there, unless it's an emblem. It doesn't recognize the
+  letters' shapes. Words, bells, lines and walks are read in a window of 1280 by 800.
 - **Checked at run time:** that no number overflows, that each index is in range, and that a party has
   at least one rider. The proofs are about calls that pass those checks.
 
@@ -109,6 +131,7 @@ tower, never twice within 150 ms. It also plays beside the menu.
 |-|-|
 | rules/ | The game, with no vars or views. Begin with sway.stet, castle.stet and ride.stet |
 | draw/ | The canvases, each painted from the ride alone |
+| draw/words.stet | The port by which a test reads the words on a canvas |
 | sound/ | The tunes and hums, and the Web Audio that plays them |
 | views/ | The menu, the ride and the closing screen |
 | game.stet | The current ride, its clock and the saved records |
