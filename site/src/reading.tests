@@ -32,22 +32,24 @@ pub fn words_on(edit twin: Twin, subject: Subject) -> List<Word> {
   frame?.args.words else panic("the picture wasn't painted")
 }
 
-// Whether a word's ink is on the canvas from end to end, and so hasn't been painted over.
+// Whether a word's ink is on the canvas from end to end, and so isn't cut off or painted over.
 pub fn is_showing(tab: BrowserTab, subject: Subject, word: Word) -> Bool {
+  box = tab.bounding_box(css(selector(subject)))
+  (low, high) = (word.center - word.size / 2.0, word.center + word.size / 2.0)
+  if low.x < 0.0 or low.y < 0.0 or high.x >= box.width or high.y >= box.height { return false }
+
   ink = word.color[1..].parse_digits(16) else panic("the word's color isn't opaque")
   pieces = word.text.char_count().ceil_div(3)
   piece_size = at(word.size.x / F64(pieces), word.size.y)
-  List
-    .filled_by(pieces, i => word.center - word.size / 2.0 + at(piece_size.x * F64(i), 0.0))
-    .all(corner => {
-      spots = List.filled_by(144, i => {
-        corner + at(piece_size.x * F64(i % 12), piece_size.y * F64((i / 12 + 6) % 12)) / 11.0
-      })
-
-      [true, false].all(is_inked => {
-        spots.any(it => is_color(tab.color_at(css(selector(subject)), it.x, it.y), ink) == is_inked)
-      })
+  List.filled_by(pieces, i => low + at(piece_size.x * F64(i), 0.0)).all(corner => {
+    spots = List.filled_by(144, i => {
+      corner + at(piece_size.x * F64(i % 12), piece_size.y * F64((i / 12 + 6) % 12)) / 11.0
     })
+
+    [true, false].all(is_inked => {
+      spots.any(it => is_color(tab.color_at(css(selector(subject)), it.x, it.y), ink) == is_inked)
+    })
+  })
 }
 
 // In the order of the lines, from Raspberry to Mint.

@@ -54,9 +54,10 @@ fn read_map(take twin: Twin) -> MapWords {
   twin.let_page_catch_up()
   twin.tab.resize(1280, 800)
   twin.wait_ticks(400)
-  words = words_on(edit twin, :closing_map).sorted_by(it => (is_emblem(it), it.center.y))
-  for word in words {
-    expect is_emblem(word) or is_showing(twin.tab, :closing_map, word)
+  var words = words_on(edit twin, :closing_map).sorted_by(it => (is_emblem(it), it.center.y))
+  for edit word in words {
+    is_legible = is_emblem(word) or is_showing(twin.tab, :closing_map, word)
+    if not is_legible { word.text += " (hidden)" }
   }
 
   ride = twin.ride
