@@ -25,6 +25,41 @@ hollow and hangs from a no-entry sign. If that rings, its riders take whatever l
 Anyone who never gets off spends the night in the Fridge. There are five staircases, and from the third
 on there are interchanges, where two towers want tapping at once.
 
+### Times and records
+
+A ride's time is how long its doors were open, so flops and pauses don't count. The closing screen
+shows it beside the conductor's, who watches each station for a second and then taps on the beat.
+
+A record is the most riders home, and among equals the least time. A tie beats nothing. A record from
+before rides were timed has no time, until a ride gets at least as many home.
+
+### The Night Service
+
+There are 9999 nights, each drawn from its number alone. The menu offers tonight's, counting from
+1 January 2027 by your own calendar, or night 1 if that's out of range. Type another number, or open a
+link that ends `?night=42`. Anything else gets a sentence that gives the range, and chooses no night.
+
+| Staircase | Stations | Interchanges among them | Wait at each station |
+|-|-|-|-|
+| First | 4 | 1 | 24 s |
+| Second | 5 | 2 | 20 s |
+| Third | 6 | 4 | 17 s |
+
+On one staircase a line calls at most twice, and never at neighboring stations. No name repeats within
+a night, no two nights have the same lines throughout, and every pair of lines meets on some night.
+
+- A night is saved as each staircase ends, and that staircase is then final. One that's left unfinished
+  counts for nothing. Only a finished night makes a record, and only then is there a "Ride again".
+- One unfinished night is kept, and the menu offers to carry it on. Starting that same night carries it
+  on too. Starting another asks first, and a yes gives the old one up at once.
+- If two tabs finish the same staircase, the first stands, and the other says that its ride didn't
+  count. Nor does a ride count if another tab has meanwhile put a night in its night's place. If another
+  tab has ended the night, "Next staircase" leads to the menu.
+- On the menu, the one button carries on an unfinished night, or else starts a night that you chose, or
+  else the first old staircase that isn't perfect, or else tonight. It works from the number field too,
+  where Enter starts the night that's typed. While that isn't a night, neither key starts anything
+  there, and the one button never starts tonight in its place.
+
 ## The rules that it keeps
 
 ### The wobble is honest
