@@ -5,13 +5,13 @@ import ./rules/conductor { Conductor }
 import ./rules/passengers { tally }
 import ./rules/records { Records }
 import ./rules/ride { Ride }
-import ./rules/staircases { Staircase }
+import ./rules/staircases { Classic }
 import ./rules/sway { ticks_per_second }
 import ./sound/band
 
 const tick_ms = 1000.0 / F64(ticks_per_second)
 const verdict_ticks = 45
-const demonstration = Staircase.parfait
+const demonstration = Classic.parfait.staircase()
 
 // After a stall the ride picks up where it was, so that a slow device costs no time at a station.
 const longest_gap_ms = 300.0
@@ -19,6 +19,9 @@ const longest_gap_ms = 300.0
 pub type Screen = menu | riding | paused | closing
 
 pub var screen = Screen.menu
+
+// What the player last started.
+pub var service = Classic.trifle
 pub var current = Ride(demonstration)
 var conductor = Conductor()
 pub live score = tally(@current.passengers)
@@ -34,8 +37,9 @@ var latest_ms: F64? = none
 pub var verdict: Verdict? = none
 var verdict_tick = 0
 
-pub fn start(staircase: Staircase) {
-  @current = Ride(staircase)
+pub fn start(chosen: Classic) {
+  @service = chosen
+  @current = Ride(chosen.staircase())
   @spare = 0.0
   @verdict = none
   resume()
@@ -105,6 +109,6 @@ fn tick() {
 fn finish() {
   @screen = :closing
   band.hush()
-  (staircase, home) = (@current.staircase, @score.home)
-  @saved.change(it => it.note(staircase, home))
+  (classic, home) = (@service, @score.home)
+  @saved.change(it => it.note(classic, home))
 }

@@ -3,7 +3,7 @@ import test_tabs { BoundingBox, BrowserTab, TestColor, css, open_tab, role, wait
 import ./rules/conductor { Conductor }
 import ./rules/lines { Line }
 import ./rules/ride { Ride }
-import ./rules/staircases { Staircase }
+import ./rules/staircases { Classic }
 
 // Opens the first staircase, and waits for the castle to land at Custard Cross.
 pub fn at_first_station(frame_rate: Int = 10) -> BrowserTab {
@@ -72,10 +72,10 @@ pub fn after_a_mixed_ride() -> BrowserTab {
 pub type Twin { pub readonly tab: BrowserTab, pub readonly ride: Ride, page_clock: Int = 0 }
 
 // Starts a staircase from the menu.
-pub fn Twin.new(tab: BrowserTab, staircase: Staircase) -> Twin {
+pub fn Twin.new(tab: BrowserTab, classic: Classic) -> Twin {
   tab.set_frame_rate(4)
-  tab.click(css(".departure", showing: staircase.title))
-  Twin { tab, ride: Ride(staircase) }
+  tab.click(css(".departure", showing: classic.title))
+  Twin { tab, ride: Ride(classic.staircase()) }
 }
 
 // The page falls behind, until the next `squeeze` or `let_page_catch_up`.
@@ -112,8 +112,8 @@ pub fn Twin.play_on(edit self, taps_now: fn(Ride) -> Bool) {
 }
 
 // Starts a staircase from the menu, and presses Space whenever the conductor would.
-pub fn play_well(tab: BrowserTab, staircase: Staircase) {
-  var twin = Twin(tab, staircase), conductor = Conductor()
+pub fn play_well(tab: BrowserTab, classic: Classic) {
+  var twin = Twin(tab, classic), conductor = Conductor()
   twin.play_on(ride => conductor.taps_now(ride))
 }
 

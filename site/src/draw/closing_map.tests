@@ -7,7 +7,7 @@ import ../reading {
 import ../rules/conductor { Conductor }
 import ../rules/lines { Line }
 import ../rules/parties { Party }
-import ../rules/staircases { Staircase }
+import ../rules/staircases { Classic }
 import ./point { Point }
 import ./words { Proofreader, Word }
 
@@ -29,12 +29,13 @@ fn trifle_with_mishaps() -> Twin {
 }
 
 // Every other station goes well. At the rest, the taps are for a tower that isn't wanted there.
-fn sloppy_ride(staircase: Staircase) -> Twin {
-  var twin = Twin(small_tab(), staircase), conductor = Conductor()
+fn sloppy_ride(classic: Classic) -> Twin {
+  var twin = Twin(small_tab(), classic), conductor = Conductor()
   twin.play_on(ride => {
     is_on_beat = conductor.taps_now(ride)
     station = ride.station() else return false
-    wrong = staircase.lines().first_where(it => not station.lines.has(it)) else panic("all call")
+    wrong =
+      ride.staircase.lines().first_where(it => not station.lines.has(it)) else panic("all call")
     if ride.stop % 2 == 0 { is_on_beat } else { ride.phase_ticks % wrong.period == 0 }
   })
 
@@ -112,7 +113,7 @@ fn count_by_hand(ride: Ride, caught: Line?) -> Text {
 
 test "after a sloppy ride on any staircase, every word on the map is true" {
   set_time_limit(5m)
-  twin = sloppy_ride(Staircase.all[each(0..5)])
+  twin = sloppy_ride(Classic.all[each(0..5)])
   (ride, map) = (twin.ride, read_map(twin))
   expect ride.passengers.any(it => it.fate() == :astray)
   expect map.stations == ride.stations.map(it => it.name)
@@ -216,7 +217,7 @@ test "after mishaps on Trifle Steps, the band walks the Blueberry Line and not i
 
 test "after a sloppy ride on any staircase, every party walks the way that it really went" {
   set_time_limit(5m)
-  twin = sloppy_ride(Staircase.all[each(0..5)])
+  twin = sloppy_ride(Classic.all[each(0..5)])
   expect twin.ride.passengers.any(it => it.fate() == :astray)
   _ = watch_the_walk(twin)
 }

@@ -1,9 +1,9 @@
 import ../rules/conductor { Conductor }
-import ../rules/staircases { Staircase }
+import ../rules/staircases { Classic }
 import ./point { along }
 
 test "a slower tower is a taller one" {
-  ride = Ride(:bombe)
+  ride = Ride(Classic.bombe.staircase())
   for i in 1..Line.all.size {
     (slower, quicker) = (Line.all[i - 1], Line.all[i])
     expect slower.period > quicker.period
@@ -12,7 +12,7 @@ test "a slower tower is a taller one" {
 }
 
 test "a lollipop moves the way that its tower leans, and even an idle sway moves it visibly" {
-  (ride, line) = (Ride(:bombe), Line.all[each(0..5)])
+  (ride, line) = (Ride(Classic.bombe.staircase()), Line.all[each(0..5)])
   for tenths in -20..20 {
     tilt = F64(tenths) / 10.0
     expect spine(ride, line, tilt).lollipop().x < spine(ride, line, tilt + 0.1).lollipop().x
@@ -22,7 +22,7 @@ test "a lollipop moves the way that its tower leans, and even an idle sway moves
 }
 
 test "left alone, every tower is drawn on a sine wave of its own period, between ticks too" {
-  var ride = Ride(:midnight)
+  var ride = Ride(Classic.midnight.staircase())
   while ride.phase != :calling { ride.tick() }
   expect ride.castle.towers.map(it => it.line) == Line.all
   for tick in 0..300 {
@@ -38,7 +38,7 @@ test "left alone, every tower is drawn on a sine wave of its own period, between
 }
 
 test "all through a ride each tower is drawn at its own lean, and meets its bell as it flings" {
-  var ride = Ride(Staircase.all[each(0..5)]), conductor = Conductor(), flings = 0
+  var ride = Ride(Classic.all[each(0..5)].staircase()), conductor = Conductor(), flings = 0
   while ride.phase != :ended {
     if conductor.taps_now(ride) { ride.squeeze() }
     tilts_before = ride.castle.towers.map(tower => Frame { ride }.tilt(tower))
@@ -57,7 +57,7 @@ test "all through a ride each tower is drawn at its own lean, and meets its bell
 }
 
 test "neither the castle nor the camera ever jumps" {
-  var ride = Ride(:midnight), castle = landing(-1), camera = landing(-1)
+  var ride = Ride(Classic.midnight.staircase()), castle = landing(-1), camera = landing(-1)
   while ride.phase != :ended {
     ride.tick()
     frame = Frame { ride }
@@ -77,7 +77,7 @@ fn distance_to_bell(spot: Point, hook: Point) -> F64 {
 // Any tower can have a bell beside any other's hoop, since one that's waking gets a warning bell.
 // A lit hoop reaches 24 from its middle, and a bell's outline may add up to 2 to the triangle.
 test "every bell hangs outside every hoop, where its own lollipop touches it only at full tilt" {
-  ride = Ride(Staircase.all[each(0..5)])
+  ride = Ride(Classic.all[each(0..5)].staircase())
   for line in ride.staircase.lines() {
     hook = bell_hook(ride, line)
     expect distance_to_bell(spine(ride, line, 1.0).lollipop(), hook).is_near(16.0, 3.0)

@@ -1,10 +1,10 @@
 import ../rules/outcome { destinations }
 import ../rules/passengers { tally }
-import ../rules/staircases { Staircase }
+import ../rules/staircases { Classic }
 import ./point { along }
 
 test "every rider has a place on the map, even if they all end up together" {
-  ride = Ride(Staircase.all[each(0..5)])
+  ride = Ride(Classic.all[each(0..5)].staircase())
   for place in destinations(ride) {
     ground = yard(ride, place)
     for riders in 1..=tally(ride.passengers).total() {
@@ -21,7 +21,7 @@ fn are_apart(one: Yard, other: Yard) -> Bool {
 }
 
 test "each crowd stands beside its own destination, and clear of the other crowds" {
-  ride = Ride(Staircase.all[each(0..5)])
+  ride = Ride(Classic.all[each(0..5)].staircase())
   for place in destinations(ride) {
     ground = yard(ride, place)
     top_corners = [ground.corner, ground.corner + at(ground.size.x, 0.0)]
@@ -31,7 +31,8 @@ test "each crowd stands beside its own destination, and clear of the other crowd
 }
 
 test "no rider stands on another, in a crowd of any size" {
-  ground = yard(Ride(:midnight), each(Destination.terminus(:mint), Destination.depot))
+  ground =
+    yard(Ride(Classic.midnight.staircase()), each(Destination.terminus(:mint), Destination.depot))
   for riders in 1..=100 {
     scale = ground.scale(riders)
     for later in 0..riders {
@@ -43,7 +44,7 @@ test "no rider stands on another, in a crowd of any size" {
 }
 
 test "each line runs from its station to its own terminus" {
-  ride = Ride(Staircase.all[each(0..5)])
+  ride = Ride(Classic.all[each(0..5)].staircase())
   for index, station in ride.stations {
     for line in station.lines {
       route = line_route(ride, index, line)
@@ -61,7 +62,7 @@ fn distance_to_route(spot: Point, route: [Point]) -> F64 {
 
 // A line is 9 wide, so one that's 18 away leaves a line's width of paper between them.
 test "every bend and fork is clear of the other lines, the express, the stations and the termini" {
-  ride = Ride(Staircase.all[each(0..5)])
+  ride = Ride(Classic.all[each(0..5)].staircase())
   for (line, route) in line_routes(ride) {
     for bend in route[1..route.size - 1] {
       for (other, other_route) in line_routes(ride) {

@@ -6,7 +6,7 @@ import ../reading { Reader, emblems, is_emblem, is_showing, terminus_colors, wor
 import ../rules/conductor { Conductor }
 import ../rules/lines { Line }
 import ../rules/ride { Ride, flop_ticks }
-import ../rules/staircases { Staircase, Station }
+import ../rules/staircases { Classic, Station }
 import ./layout { bell_hook, branch, spine }
 import ./point { Point, upward }
 import ./words { Proofreader, Word }
@@ -244,7 +244,7 @@ test "on an upright phone, Raspberry's lollipop doesn't swing off the stage" {
 }
 
 test "however far a tower swings, its lollipop is in the part of the stage that always shows" {
-  ride = Ride(Staircase.all[each(0..5)])
+  ride = Ride(Classic.all[each(0..5)].staircase())
   for line in ride.staircase.lines() {
     for tenths in -100..=100 {
       offset = spine(ride, line, F64(tenths) / 10.0).lollipop() - view_center
@@ -310,7 +310,7 @@ const letters = ["R", "B", "L", "G", "M"]
 
 test "on every landing of every staircase, each letter and each sign is its own" {
   set_time_limit(5m)
-  var twin = Twin(open_tab("/"), Staircase.all[each(0..5)]), conductor = Conductor()
+  var twin = Twin(open_tab("/"), Classic.all[each(0..5)]), conductor = Conductor()
   stage = Stage(twin.tab)
   expect stage.name_board(words_on(edit twin, :stage)) == twin.ride.staircase.title
   for stop, station in copy twin.ride.stations {
@@ -398,7 +398,7 @@ test "Raspberry's warning bell has an R, and even in grey it's unlike its wanted
 
 test "on a castle of any size, each bell shows whose it is and whether it's wanted" {
   set_time_limit(5m)
-  var twin = Twin(open_tab("/"), each(Staircase.trifle, Staircase.sundae, Staircase.midnight))
+  var twin = Twin(open_tab("/"), each(Classic.trifle, Classic.sundae, Classic.midnight))
   lines = twin.ride.staircase.lines()
   var woken = Set<Line>()
   for stop, station in copy twin.ride.stations {

@@ -1,7 +1,7 @@
-import ./staircases { Staircase }
+import ./staircases { Classic }
 
-fn after_landing(ticks: Int, staircase: Staircase = :trifle) -> Ride {
-  var ride = Ride(staircase)
+fn after_landing(ticks: Int, classic: Classic = :trifle) -> Ride {
+  var ride = Ride(classic.staircase())
   while ride.phase != :calling { ride.tick() }
   for _ in 0..ticks { ride.tick() }
   ride
@@ -19,11 +19,11 @@ test "a tap is judged by where Blueberry is in its sway of 106 ticks" {
 }
 
 test "at an interchange, a tap counts for the tower that it suits" {
-  expect judge_tap(after_landing(72, staircase: :midnight)) == (Line.grape, Verdict.on_beat)
-  expect judge_tap(after_landing(106, staircase: :midnight)) == (Line.blueberry, Verdict.on_beat)
+  expect judge_tap(after_landing(72, classic: :midnight)) == (Line.grape, Verdict.on_beat)
+  expect judge_tap(after_landing(106, classic: :midnight)) == (Line.blueberry, Verdict.on_beat)
 }
 
-expect judge_tap(Ride(:trifle)) is none
+expect judge_tap(Ride(Classic.trifle.staircase())) is none
 
 test "the next beat comes when it was forecast, whatever taps came before" (gaps: [u8; 6]) {
   var ride = after_landing(0)
@@ -40,9 +40,9 @@ test "the next beat comes when it was forecast, whatever taps came before" (gaps
 }
 
 test "an interchange asks for both of its rhythms" {
-  expect announcement(Ride(:midnight))
+  expect announcement(Ride(Classic.midnight.staircase()))
     == "Next stop Lantern Junction. Change for Blueberry and Grape."
-  expect announcement(after_landing(1, staircase: :midnight))
+  expect announcement(after_landing(1, classic: :midnight))
     == "Two rhythms at once! Tap for both Blueberry and Grape."
 }
 
@@ -72,7 +72,7 @@ test "a station whose riders have all gone astray doesn't ask for taps" {
 test "taps are asked for only at open doors, and for just the towers that want them" (
   tempos: [(Line, u8); 6],
 ) {
-  var ride = Ride(Staircase.all[each(0..5)])
+  var ride = Ride(Classic.all[each(0..5)].staircase())
   while ride.stop < ride.stations.size {
     (tempo, taps) = tempos[ride.stop]
     (beat, offset) = (ride.phase_ticks / tempo.period, ride.phase_ticks % tempo.period)

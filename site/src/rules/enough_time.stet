@@ -3,7 +3,7 @@
 import ./conductor { Conductor }
 import ./passengers { tally }
 import ./ride { Ride }
-import ./staircases { Staircase }
+import ./staircases { Classic, Staircase }
 
 // The ride as it ends, when the conductor watches for this long and misses every beat by this much.
 fn conducted_ride(staircase: Staircase, watching_ticks: Int, lateness: Int) -> Ride {
@@ -22,8 +22,8 @@ fn is_everybody_home(ride: Ride) -> Bool {
 }
 
 // The build plays these rides in full, with the game's own rules.
-const is_every_ride_won: Bool = Staircase.all.all(staircase => {
-  [-5, 0, 5].all(lateness => is_everybody_home(conducted_ride(staircase, 100, lateness)))
+const is_every_ride_won: Bool = Classic.all.all(classic => {
+  [-5, 0, 5].all(lateness => is_everybody_home(conducted_ride(classic.staircase(), 100, lateness)))
 })
 
 // After watching for exactly a second, the conductor gets everybody home, whether its taps are on

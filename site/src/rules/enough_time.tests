@@ -17,13 +17,13 @@ fn shaky_ride(staircase: Staircase, error: Int, seed: Int) -> Ride {
 }
 
 test "a hand that shakes by up to 60 ms still gets everybody home" {
-  ride = shaky_ride(Staircase.all[each(0..5)], 6, each(0..10))
+  ride = shaky_ride(Classic.all[each(0..5)].staircase(), 6, each(0..10))
   expect ride.passengers.all(it => it.fate() == :home)
 }
 
 test "any wait of up to 3 s will do, with every tap the same 50 ms or less off the beat" {
   set_time_limit(5m)
-  (staircase, lateness) = (Staircase.all[each(0..5)], each(-5..6))
+  (staircase, lateness) = (Classic.all[each(0..5)].staircase(), each(-5..6))
   for watching_ticks in 0..=time_to_watch {
     expect is_everybody_home(conducted_ride(staircase, watching_ticks, lateness))
   }
@@ -31,19 +31,20 @@ test "any wait of up to 3 s will do, with every tap the same 50 ms or less off t
 
 test "the first four staircases leave time to watch for five seconds" {
   set_time_limit(2m)
-  (staircase, lateness) = (Staircase.all[each(0..4)], each(-5, 0, 5))
+  (staircase, lateness) = (Classic.all[each(0..4)].staircase(), each(-5, 0, 5))
   for watching_ticks in time_to_watch..=500 by 5 {
     expect is_everybody_home(conducted_ride(staircase, watching_ticks, lateness))
   }
 }
 
 test "on the last staircase, a wait of 1.5 s leaves nobody aboard" {
-  missing = conducted_ride(:midnight, 150, 0).passengers.filter(it => it.fate() != :home)
+  missing =
+    conducted_ride(Classic.midnight.staircase(), 150, 0).passengers.filter(it => it.fate() != :home)
   expect missing.map(it => it.party.name) == []
 }
 
 test "tapping without looking sends riders astray, and gets fewer than half of them home" {
-  staircase = Staircase.all[each(0..5)]
+  staircase = Classic.all[each(0..5)].staircase()
   var home = 0, astray = 0, total = 0, rng = random.new(1)
   for _ in 0..5 {
     var ride = Ride(staircase)
@@ -63,7 +64,7 @@ test "tapping without looking sends riders astray, and gets fewer than half of t
 
 test "on the last staircase, watching and then taking one tower at a time leaves riders behind" {
   starts_with_taller = each(true, false)
-  var ride = Ride(:midnight)
+  var ride = Ride(Classic.midnight.staircase())
   while ride.phase != :ended {
     before = ride.castle
     ride.tick()

@@ -24,7 +24,7 @@ pub type Ride {
   pub readonly phase_ticks: Int = 0,
   pub readonly clock: Int = 0,
 }
-  claim @stations == @staircase.stations()
+  claim @stations == @staircase.stations
   claim every passenger in @passengers { has_true_exit(passenger, @stations) }
   // No line has two towers.
   claim every later, tower in @castle.towers {
@@ -51,7 +51,7 @@ pub fn Ride.new(staircase: Staircase) -> Ride {
 
   Ride {
     staircase,
-    stations: staircase.stations(),
+    stations: staircase.stations,
     passengers: staircase.bookings().map(((party, boards_at)) => Passenger { party, boards_at }),
     castle: Castle(staircase.lines()),
   }

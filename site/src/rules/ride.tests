@@ -1,7 +1,8 @@
 import ./passengers { Tally, tally }
+import ./staircases { Classic }
 
 fn at_first_station() -> Ride {
-  var ride = Ride(:trifle)
+  var ride = Ride(Classic.trifle.staircase())
   while ride.phase != :calling { ride.tick() }
   ride
 }
@@ -19,7 +20,7 @@ fn flung(ride: Ride) -> List<Text> {
 }
 
 test "left alone, the castle waits out every station and takes everybody to the depot" {
-  var ride = Ride(:trifle)
+  var ride = Ride(Classic.trifle.staircase())
   while ride.phase != :ended { ride.tick() }
   expect tally(ride.passengers) == Tally { aboard: 41 }
   expect ride.clock == 4 * (240 + 3000 + 190) + 240
@@ -61,7 +62,7 @@ test "at an interchange, a party that wants neither line takes the first" {
 }
 
 test "squeezing on the stairs makes no difference at the station" (gaps: List<u8>) {
-  var ride = Ride(:trifle)
+  var ride = Ride(Classic.trifle.staircase())
   for gap in gaps {
     if ride.phase == :flopping { ride.squeeze() }
     for _ in 0..gap {

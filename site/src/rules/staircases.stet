@@ -1,4 +1,4 @@
-// The five staircases, with their stations and their timetables.
+// What a staircase is, and the five classic ones, with their stations and their timetables.
 import ./lines { Line }
 import ./parties { Party, parties_for }
 
@@ -11,17 +11,25 @@ pub const depot = "Fridge"
 pub data Station { name: Text, lines: List<Line> } where lines.size > 0
 
 // `seconds` is how long the castle waits at each station.
-pub table Staircase | title: Str           | seconds: Int | blurb: Str {
-  trifle            | "Trifle Steps"       | 30           | "Three towers, and no hurry"
-  sundae            | "Sundae Stairs"      | 22           | "A fourth tower, and a quicker beat"
-  parfait           | "Parfait Parade"     | 26           | "Interchanges: two rhythms at once"
-  bombe             | "Bombe Cascade"      | 20           | "Close rhythms on a brisk timetable"
-  midnight          | "The Midnight Mould" | 16           | "All interchanges, and no dawdling"
+pub data Staircase { title: Text, seconds: Int, stations: List<Station> }
+
+pub table Classic | title: Str           | seconds: Int | blurb: Str {
+  trifle          | "Trifle Steps"       | 30           | "Three towers, and no hurry"
+  sundae          | "Sundae Stairs"      | 22           | "A fourth tower, and a quicker beat"
+  parfait         | "Parfait Parade"     | 26           | "Interchanges: two rhythms at once"
+  bombe           | "Bombe Cascade"      | 20           | "Close rhythms on a brisk timetable"
+  midnight        | "The Midnight Mould" | 16           | "All interchanges, and no dawdling"
 }
+
+pub fn Classic.staircase(self) -> Staircase {
+  Staircase { title: @title, seconds: @seconds, stations: @stations() }
+}
+
+pub fn Classic.next(self) -> Classic? { Classic.all.get(Int(self) + 1) }
 
 fn station(name: Str, lines: [Line]) -> Station { Station { name, lines } }
 
-pub fn Staircase.stations(self) -> List<Station> {
+fn Classic.stations(self) -> List<Station> {
   match self {
     :trifle => [
       station("Custard Cross", [:blueberry]),
@@ -64,23 +72,19 @@ pub fn Staircase.stations(self) -> List<Station> {
 
 // The lines that the staircase connects with, which are the castle's towers.
 pub fn Staircase.lines(self) -> List<Line> {
-  stations = @stations()
-  Line.all.filter(line => stations.any(it => it.lines.has(line)))
+  Line.all.filter(line => @stations.any(it => it.lines.has(line)))
 }
 
 pub fn Staircase.riders(self) -> Int { @bookings().sum(((party, _)) => party.riders) }
 
-pub fn Staircase.next(self) -> Staircase? { Staircase.all.get(Int(self) + 1) }
-
 // Each party, with the first station at which it's aboard. A tower fills up again as soon as it has
 // passed its line's station, if there's another further down.
 pub fn Staircase.bookings(self) -> List<(Party, Int)> {
-  stations = @stations()
   var bookings = List<(Party, Int)>()
   for line in Line.all {
     parties = parties_for(line)
     var booked = 0, boards_at = 0
-    for index, stop in stations {
+    for index, stop in @stations {
       if not stop.lines.has(line) { continue }
       for party in parties[booked..booked + parties_per_call] { bookings.push((party, boards_at)) }
       booked += parties_per_call

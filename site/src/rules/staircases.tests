@@ -1,13 +1,13 @@
 test "every party boards in time for a station on its line" {
-  staircase = Staircase.all[each(0..5)]
-  stations = staircase.stations()
+  staircase = Classic.all[each(0..5)].staircase()
+  stations = staircase.stations
   for (party, boards_at) in staircase.bookings() {
     expect stations[boards_at..].any(it => it.lines.has(party.line))
   }
 }
 
 test "every tower sets off with three parties, and no two parties share a name" {
-  staircase = Staircase.all[each(0..5)]
+  staircase = Classic.all[each(0..5)].staircase()
   bookings = staircase.bookings()
   for line in staircase.lines() {
     expect bookings.count(((party, boards_at)) => party.line == line and boards_at == 0) == 3
@@ -17,12 +17,12 @@ test "every tower sets off with three parties, and no two parties share a name" 
 }
 
 test "a tower refills after its first station" {
-  blueberries = Staircase.trifle.bookings().filter(((party, _)) => party.line == :blueberry)
+  blueberries =
+    Classic.trifle.staircase().bookings().filter(((party, _)) => party.line == :blueberry)
   expect blueberries.map(((_, boards_at)) => boards_at) == [0, 0, 0, 1, 1, 1]
 }
 
 test "interchanges come only on the later staircases" {
-  interchanges =
-    Staircase.all.map(staircase => staircase.stations().count(it => it.lines.size == 2))
+  interchanges = Classic.all.map(classic => classic.stations().count(it => it.lines.size == 2))
   expect interchanges == [0, 0, 3, 3, 5]
 }

@@ -45,8 +45,7 @@ pub view Closing() {
 view Onward() {
   // The buttons wake late, so that a player who's still tapping doesn't skip the map.
   var is_ready = false
-  live staircase = game.current.staircase
-  live next = @staircase.next()
+  live next = game.service.next()
 
   task get_ready {
     await sleep(2s)
@@ -68,7 +67,7 @@ view Onward() {
       class.primary={@next is none}
       disabled={not @is_ready}
       autofocus={@is_ready and @next is none}
-      on.click={game.start(@staircase)}
+      on.click={game.start(game.service)}
     >
       "Ride again"
     </button>

@@ -9,7 +9,7 @@ import ../reading { on_map, shirt_colors, terminus_colors }
 import ../rules/lines { Line }
 import ../rules/outcome { Destination }
 import ../rules/ride { Ride }
-import ../rules/staircases { Staircase }
+import ../rules/staircases { Classic }
 
 with test_tabs
 
@@ -127,17 +127,17 @@ test "after mishaps at interchanges, the map has every rider at all five termini
 
 test "on the middle three staircases, a perfect ride's map has every rider at home" {
   set_time_limit(5m)
-  riders_by_line: List<(Staircase, List<Int>)> = [
+  riders_by_line: List<(Classic, List<Int>)> = [
     (:sundae, [10, 10, 23, 20]),
     (:parfait, [10, 20, 23, 10, 18]),
     (:bombe, [10, 20, 23, 20, 18]),
   ]
-  (staircase, crowds) = riders_by_line[each(0..3)]
+  (classic, crowds) = riders_by_line[each(0..3)]
   tab = open_tab("/")
-  play_well(tab, staircase)
+  play_well(tab, classic)
   sit_out_the_ride(tab)
   wait(4s)
-  ride = Ride(staircase)
+  ride = Ride(classic.staircase())
   expect_network(tab, ride)
   expect_crowd(tab, ride, :depot, [])
   for i, riders in crowds {
@@ -145,8 +145,8 @@ test "on the middle three staircases, a perfect ride's map has every rider at ho
   }
 }
 
-fn after_an_idle_ride(staircase: Staircase) -> BrowserTab {
-  tab = Twin(small_tab(), staircase).tab
+fn after_an_idle_ride(classic: Classic) -> BrowserTab {
+  tab = Twin(small_tab(), classic).tab
   sit_out_the_ride(tab)
   tab.resize(1280, 800)
   wait(4s)
@@ -155,13 +155,13 @@ fn after_an_idle_ride(staircase: Staircase) -> BrowserTab {
 
 test "on the last two staircases, the ways that cross the most lines show every bend" {
   set_time_limit(5m)
-  (staircase, ways) = each(
-    (Staircase.midnight, [(0, Line.blueberry), (4, :blueberry), (4, :raspberry)]),
-    (Staircase.bombe, [(3, Line.raspberry), (5, :blueberry), (5, :lemon)]),
+  (classic, ways) = each(
+    (Classic.midnight, [(0, Line.blueberry), (4, :blueberry), (4, :raspberry)]),
+    (Classic.bombe, [(3, Line.raspberry), (5, :blueberry), (5, :lemon)]),
   )
-  tab = after_an_idle_ride(staircase)
+  tab = after_an_idle_ride(classic)
   for (station, line) in ways {
-    bends = line_route(Ride(staircase), station, line)[1..5]
+    bends = line_route(Ride(classic.staircase()), station, line)[1..5]
     seen = bends.map(bend => letter_for(on_map(tab, bend), track_colors))
     expect seen.join("") == line.letter().repeat(4)
   }
@@ -176,8 +176,8 @@ fn trace_stretch(tab: BrowserTab, line: Line, from: Point, to: Point) -> Text {
 
 test "on every map, a line is hidden only where it goes straight under one other" {
   set_time_limit(5m)
-  ride = Ride(Staircase.all[each(0..5)])
-  tab = after_an_idle_ride(ride.staircase)
+  classic = Classic.all[each(0..5)]
+  (ride, tab) = (Ride(classic.staircase()), after_an_idle_ride(classic))
   for index, station in ride.stations {
     for line in station.lines {
       // The ends are under the station's dot and the terminus's sign.

@@ -2,14 +2,14 @@
 import widgets/shortcuts { KeyCaps }
 import ../game
 import ../rules/outcome { stars }
-import ../rules/staircases { Staircase }
+import ../rules/staircases { Classic }
 import ./picture { Picture }
 import ./rating { Rating }
 
 pub view Menu() {
   // The one button starts the first staircase that hasn't yet been ridden perfectly.
-  live suggested =
-    Staircase.all.first_where(it => game.records.best(it) != it.riders()) else Staircase.trifle
+  live suggested = Classic.all.first_where(it => game.records.best(it) != it.staircase().riders())
+    else Classic.trifle
 
   <div class="menu">
     <section>
@@ -19,8 +19,8 @@ pub view Menu() {
         " until it flings its riders home. Tap sloppily, and the brass band goes to the airport."
       </p>
       <ol>
-        for staircase in Staircase.all {
-          <li><Departure staircase={staircase} is_suggested={staircase == @suggested}/></li>
+        for classic in Classic.all {
+          <li><Departure classic={classic} is_suggested={classic == @suggested}/></li>
         }
       </ol>
       <p class="keys">
@@ -34,20 +34,20 @@ pub view Menu() {
   </div>
 }
 
-view Departure(staircase: Staircase, is_suggested: Bool) {
+view Departure(classic: Classic, is_suggested: Bool) {
   <button
     class="plain departure"
     class.suggested={is_suggested}
     autofocus={is_suggested}
-    on.click={game.start(staircase)}
+    on.click={game.start(classic)}
   >
-    <span><strong>{staircase.title}</strong>" "<small>{staircase.blurb}</small></span>
+    <span><strong>{classic.title}</strong>" "<small>{classic.blurb}</small></span>
     " "
     <span class="best">
-      if game.records.best(staircase) is some(best) {
-        <Rating stars={stars(best, staircase.riders())}/>
+      if game.records.best(classic) is some(best) {
+        <Rating stars={stars(best, classic.staircase().riders())}/>
         " "
-        <small>"{best} of {staircase.riders()}"</small>
+        <small>"{best} of {classic.staircase().riders()}"</small>
       } else if is_suggested {
         <strong>"All aboard!"</strong>
       }

@@ -106,7 +106,7 @@ view PauseDialog() {
     <div class="stack">
       <h2>"Held at a red signal"</h2>
       <button class="primary" autofocus on.click={game.resume()}>"Carry on"</button>
-      <button on.click={game.start(game.current.staircase)}>"Start again"</button>
+      <button on.click={game.start(game.service)}>"Start again"</button>
       <button on.click={game.show_menu()}>"All staircases"</button>
     </div>
   </dialog.Dialog>
