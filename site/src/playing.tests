@@ -34,7 +34,10 @@ pub fn press(tab: BrowserTab, way: Str) {
 
 pub fn verdict_shown(tab: BrowserTab) -> Text { tab.texts(css(".squeeze")).join("") }
 
-pub fn figures(tab: BrowserTab) -> List<Text> { tab.texts(css(".figures dd")) }
+pub fn figures(tab: BrowserTab) -> List<Text> { tab.texts(css(".figures:not(.times) dd")) }
+
+// The player's time, and then the conductor's.
+pub fn times(tab: BrowserTab) -> List<Text> { tab.texts(css(".times dd")) }
 
 pub fn announced(tab: BrowserTab) -> Text { tab.texts(role(:status)).join("") }
 

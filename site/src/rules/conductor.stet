@@ -1,6 +1,7 @@
 // A stand-in for a player. The conductor has only what a player has, which is the sight of the
 // towers and one button, and shows that every staircase leaves enough time.
 import ./ride { Ride }
+import ./staircases { Staircase }
 import ./sway { ticks_per_second }
 
 // The conductor has an ordinary thumb.
@@ -53,4 +54,20 @@ fn Conductor.plan_taps(edit self, ride: Ride, lateness: Int) {
   }
 
   @last_leans = ride.castle.towers.map(tower => tower.sway.lean)
+}
+
+// The ride as it ends, when the conductor watches for this long and misses every beat by this much.
+pub fn conducted_ride(staircase: Staircase, watching_ticks: Int, lateness: Int) -> Ride {
+  var ride = Ride(staircase), conductor = Conductor(watching_ticks: watching_ticks)
+  while ride.phase != :ended {
+    if conductor.taps_now(ride, lateness: lateness) { ride.squeeze() }
+    ride.tick()
+  }
+
+  ride
+}
+
+// The time to chase, in ticks.
+pub fn conductor_time(staircase: Staircase) -> Int {
+  conducted_ride(staircase, ticks_per_second, 0).open_ticks
 }

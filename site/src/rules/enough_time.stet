@@ -1,20 +1,9 @@
 // The proof that every staircase can be won. The page doesn't import this, so it never plays these
 // rides.
-import ./conductor { Conductor }
+import ./conductor { conducted_ride }
 import ./passengers { tally }
 import ./ride { Ride }
-import ./staircases { Classic, Staircase }
-
-// The ride as it ends, when the conductor watches for this long and misses every beat by this much.
-fn conducted_ride(staircase: Staircase, watching_ticks: Int, lateness: Int) -> Ride {
-  var ride = Ride(staircase), conductor = Conductor(watching_ticks: watching_ticks)
-  while ride.phase != :ended {
-    if conductor.taps_now(ride, lateness: lateness) { ride.squeeze() }
-    ride.tick()
-  }
-
-  ride
-}
+import ./staircases { Classic }
 
 fn is_everybody_home(ride: Ride) -> Bool {
   counted = tally(ride.passengers)

@@ -1,5 +1,7 @@
 import random
+import ./conductor { Conductor }
 import ./lines { Line }
+import ./staircases { Staircase }
 
 // It takes two beats to see a tempo, so a player needs this long to watch the slowest tower.
 const time_to_watch = 300

@@ -3,6 +3,7 @@ import ./lines { Line }
 import ./passengers { Passenger, Tally, tally }
 import ./ride { Ride }
 import ./staircases { depot }
+import ./sway { ticks_per_second }
 
 pub type Destination = terminus(Line) | depot
 
@@ -80,5 +81,8 @@ pub fn headline(score: Tally) -> Text {
   }
 }
 
+pub fn in_seconds(ticks: Int) -> Text { "{(F64(ticks) / F64(ticks_per_second)).to_fixed(2)} s" }
+
+expect [1, 2731, 3705, 12000].map(in_seconds) == ["0.01 s", "27.31 s", "37.05 s", "120.00 s"]
 expect [0, 13, 14, 27, 28, 40, 41].map(home => stars(home, 41)) == [0, 0, 1, 1, 2, 2, 3]
 expect [20, 21, 41, 42].map(home => stars(home, 63)) == [0, 1, 1, 2]

@@ -13,7 +13,7 @@ const leaving_ticks = 190
 pub type Phase = flopping | calling | leaving | ended
 
 // `stop` is the station that the castle is at or is heading for. `clock` counts the ticks of the
-// whole ride, and `phase_ticks` those of this phase.
+// whole ride, and `phase_ticks` those of this phase. `open_ticks` is the ride's time.
 pub type Ride {
   pub readonly staircase: Staircase,
   pub readonly stations: List<Station>,
@@ -23,6 +23,7 @@ pub type Ride {
   pub readonly phase: Phase = :flopping,
   pub readonly phase_ticks: Int = 0,
   pub readonly clock: Int = 0,
+  pub readonly open_ticks: Int = 0,
 }
   claim @stations == @staircase.stations
   claim every passenger in @passengers { has_true_exit(passenger, @stations) }
@@ -43,7 +44,7 @@ pub fn Ride.new(staircase: Staircase) -> Ride {
   // Every party that's booked sets off, and none has got anywhere yet.
   claim result.passengers.map(it => (it.party, it.boards_at)) == staircase.bookings()
   claim every passenger in result.passengers { passenger.exit is none }
-  claim result.stop == 0 and result.phase == :flopping
+  claim result.stop == 0 and result.phase == :flopping and result.open_ticks == 0
 
   // It's the staircase that was chosen, with a tower for each of its lines.
   claim result.staircase == staircase
@@ -176,6 +177,9 @@ pub fn Ride.tick(edit self) {
   claim @phase_ticks == if @phase == old @phase { old @phase_ticks + 1 } else { 0 }
   claim @staircase == old @staircase and @stations == old @stations
 
+  // The ride's time runs just while the doors are open.
+  claim @open_ticks == old @open_ticks + if old @phase == :calling { 1 } else { 0 }
+
   // No station is skipped, and the ride ends only past the last one.
   claim if @phase == old @phase {
     @stop == old @stop
@@ -191,6 +195,7 @@ pub fn Ride.tick(edit self) {
 
   @clock += 1
   @phase_ticks += 1
+  if @phase == :calling { @open_ticks += 1 }
   if @phase == :calling { @swing_towers() } else { @castle.smother() }
   if @is_phase_over() { @begin_next_phase() }
 }

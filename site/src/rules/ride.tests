@@ -24,6 +24,7 @@ test "left alone, the castle waits out every station and takes everybody to the 
   while ride.phase != :ended { ride.tick() }
   expect tally(ride.passengers) == Tally { aboard: 41 }
   expect ride.clock == 4 * (240 + 3000 + 190) + 240
+  expect ride.open_ticks == 4 * 3000
 }
 
 test "tapping in time sends a tower's parties home, one on each swing, and ends the call early" {

@@ -2,7 +2,8 @@
 import fields
 import extra/data_table
 import ../game
-import ../rules/outcome { destination_of, headline, stars }
+import ../rules/conductor { conductor_time }
+import ../rules/outcome { destination_of, headline, in_seconds, stars }
 import ../rules/passengers { Passenger }
 import ../rules/staircases { Station, depot }
 import ./picture { Picture }
@@ -22,6 +23,9 @@ fn journey(passenger: Passenger, stations: [Station]) -> Journey {
 }
 
 pub view Closing() {
+  // This takes a whole ride to work out, so it's done just once.
+  var conductor_ticks = conductor_time(game.current.staircase)
+
   <div class="closing">
     <Picture class="map" subject={:closing_map}/>
     <section>
@@ -36,10 +40,18 @@ pub view Closing() {
         </div>
         <div><dt>"In the {depot}"</dt><dd>"{game.score.aboard}"</dd></div>
       </dl>
+      <Times ticks={game.current.open_ticks} conductor_ticks={@conductor_ticks}/>
       <Onward/>
       <Journeys/>
     </section>
   </div>
+}
+
+view Times(ticks: Int, conductor_ticks: Int) {
+  <dl class="figures times">
+    <div><dt>"Time"</dt><dd>{in_seconds(ticks)}</dd></div>
+    <div><dt>"Conductor's time"</dt><dd>{in_seconds(conductor_ticks)}</dd></div>
+  </dl>
 }
 
 view Onward() {

@@ -3,7 +3,7 @@ import ../draw/plan { destination_spot, line_route, yard }
 import ../draw/point { Point, at }
 import ../playing {
   Twin, after_a_mixed_ride, figures, is_color, is_in_window, play_midnight_with_mishaps, play_well,
-  sit_out_the_ride, small_tab, window_sizes,
+  sit_out_the_ride, small_tab, times, window_sizes,
 }
 import ../reading { on_map, shirt_colors, terminus_colors }
 import ../rules/lines { Line }
@@ -151,6 +151,11 @@ fn after_an_idle_ride(classic: Classic) -> BrowserTab {
   tab.resize(1280, 800)
   wait(4s)
   tab
+}
+
+test "with no taps, the time is the whole wait at every station, beside the conductor's" {
+  set_time_limit(3m)
+  expect times(after_an_idle_ride(:trifle)) == ["120.00 s", "27.31 s"]
 }
 
 test "on the last two staircases, the ways that cross the most lines show every bend" {
