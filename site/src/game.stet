@@ -1,12 +1,12 @@
 // The ride that's under way, and the clock that drives it.
-import storage
 import ./rules/coach { Verdict, judge_tap }
 import ./rules/conductor { Conductor }
 import ./rules/passengers { tally }
-import ./rules/records { Records }
+import ./rules/records { News, Record }
 import ./rules/ride { Ride }
 import ./rules/staircases { Classic }
 import ./rules/sway { ticks_per_second }
+import ./saves
 import ./sound/band
 
 const tick_ms = 1000.0 / F64(ticks_per_second)
@@ -26,8 +26,8 @@ pub var current = Ride(demonstration)
 var conductor = Conductor()
 pub live score = tally(@current.passengers)
 
-live saved = storage.slot("records", Records {})
-pub live records = @saved.value
+// What the latest finished ride did for its record.
+pub var news: News? = none
 
 // The part of a tick that has passed since the last whole one.
 pub var spare = 0.0
@@ -109,6 +109,5 @@ fn tick() {
 fn finish() {
   @screen = :closing
   band.hush()
-  (classic, home) = (@service, @score.home)
-  @saved.change(it => it.note(classic, home))
+  @news = saves.note(@service, Record { home: @score.home, ticks: @current.open_ticks })
 }

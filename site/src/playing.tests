@@ -155,3 +155,19 @@ pub const window_sizes: List<(Int, Int)> = [
 pub fn is_in_window(box: BoundingBox, width: Int, height: Int) -> Bool {
   0.0 <= box.x <= F64(width) - box.width and 0.0 <= box.y <= F64(height) - box.height
 }
+
+// Taps as the conductor would, to the end of the ride, and waits for the map.
+pub fn Twin.conduct(edit self, watching_ticks: Int = 100) {
+  var conductor = Conductor(watching_ticks: watching_ticks)
+  @play_on(ride => conductor.taps_now(ride))
+  sit_out_the_ride(@tab)
+}
+
+// Presses one of the closing screen's buttons, once it has woken.
+pub fn leave_map(tab: BrowserTab, button: Str) {
+  wait(2s)
+  tab.click(button)
+}
+
+// What the closing screen says of records, and of a ride that didn't count.
+pub fn news(tab: BrowserTab) -> Text { tab.texts(css(".news")).join(" ") }

@@ -7,6 +7,7 @@ h1 { margin: 0; font-size: 1.6rem; font-weight: bold }
 .journeys { min-height: 12rem; overflow-y: auto; background: none }
 .journeys :global(:is(table, tr, th, td)) { background: var(--night) }
 .home, .astray { font-weight: bold }
+.news { margin: 0; color: var(--gold); font-weight: bold }
 small { display: block; color: var(--lilac); font-size: 0.75rem; line-height: 1.1 }
 
 /* Only the section scrolls, so that reaching a button never takes the map out of view. */

@@ -41,6 +41,7 @@ pub view Closing() {
         <div><dt>"In the {depot}"</dt><dd>"{game.score.aboard}"</dd></div>
       </dl>
       <Times ticks={game.current.open_ticks} conductor_ticks={@conductor_ticks}/>
+      <RecordNews riders={game.score.total()}/>
       <Onward/>
       <Journeys/>
     </section>
@@ -52,6 +53,20 @@ view Times(ticks: Int, conductor_ticks: Int) {
     <div><dt>"Time"</dt><dd>{in_seconds(ticks)}</dd></div>
     <div><dt>"Conductor's time"</dt><dd>{in_seconds(conductor_ticks)}</dd></div>
   </dl>
+}
+
+view RecordNews(riders: Int) {
+  news = game.news else return
+
+  <p class="news">
+    match news {
+      :set => "New record set!"
+      :beaten(record) => {
+        time = record.ticks.map(ticks => " in {in_seconds(ticks)}") else ""
+        "Record beaten! It was {record.home} of {riders}{time}."
+      }
+    }
+  </p>
 }
 
 view Onward() {

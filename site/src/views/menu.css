@@ -58,7 +58,7 @@ li::before {
 .departure:hover { filter: brightness(1.2) }
 .departure.suggested { background: var(--orange); color: var(--ink) }
 .departure strong { font-weight: bold }
-.departure small { display: block; color: inherit; font-size: 0.8rem; font-weight: normal }
+.departure :global(small) { display: block; color: inherit; font-size: 0.8rem; font-weight: normal }
 .best { text-align: end; white-space: nowrap }
 .suggested :global(.rating) { color: inherit }
 

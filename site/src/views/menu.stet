@@ -1,14 +1,14 @@
 // The first screen. The conductor plays beside the list of staircases, to show how it's done.
 import widgets/shortcuts { KeyCaps }
 import ../game
-import ../rules/outcome { stars }
 import ../rules/staircases { Classic }
+import ../saves
+import ./best { Best }
 import ./picture { Picture }
-import ./rating { Rating }
 
 pub view Menu() {
   // The one button starts the first staircase that hasn't yet been ridden perfectly.
-  live suggested = Classic.all.first_where(it => game.records.best(it) != it.staircase().riders())
+  live suggested = Classic.all.first_where(it => saves.best(it)?.home != it.staircase().riders())
     else Classic.trifle
 
   <div class="menu">
@@ -44,10 +44,8 @@ view Departure(classic: Classic, is_suggested: Bool) {
     <span><strong>{classic.title}</strong>" "<small>{classic.blurb}</small></span>
     " "
     <span class="best">
-      if game.records.best(classic) is some(best) {
-        <Rating stars={stars(best, classic.staircase().riders())}/>
-        " "
-        <small>"{best} of {classic.staircase().riders()}"</small>
+      if saves.best(classic) is some(record) {
+        <Best record={record} riders={classic.staircase().riders()}/>
       } else if is_suggested {
         <strong>"All aboard!"</strong>
       }

@@ -1,5 +1,5 @@
 import test_tabs { BrowserTab, css, open_blank_tab, open_tab, role, wait }
-import ../playing { figures, play_well, sit_out_the_ride }
+import ../playing { figures, play_well, sit_out_the_ride, times }
 
 with test_tabs
 
@@ -17,6 +17,7 @@ test "the hardest staircase can be won, and its record outlasts a worse ride and
   sit_out_the_ride(tab)
   expect tab.is_visible("Everybody home!") and tab.is_visible(role(:img, "3 of 3 stars"))
   expect figures(tab) == ["100 of 100", "0", "0"]
+  won_in = times(tab)[1]
   expect tab.count(css("tbody tr")) == 30
   expect tab.texts(css(".row button")) == ["Ride again", "All staircases"]
 
@@ -25,7 +26,7 @@ test "the hardest staircase can be won, and its record outlasts a worse ride and
   sit_out_the_ride(tab)
   expect figures(tab) == ["0 of 100", "0", "100"]
   tab.reload()
-  expect tab.texts(css("li:last-child .best")) == ["★★★ 100 of 100"]
+  expect tab.texts(css("li:last-child .best")) == ["★★★ 100 of 100 in {won_in}"]
 }
 
 test "the one button starts the first staircase that isn't yet perfect" {
@@ -50,7 +51,7 @@ test "neither an abandoned ride nor the conductor's demonstration sets a record"
   tab.click("All staircases")
   wait(75s)
   expect tab.count(css(".departure")) == 5
-  expect tab.stored(:local, "records") is none
+  expect tab.stored(:local, "records") is none and tab.stored(:local, "logbook") is none
 }
 
 test "the menu and the game fit a phone, held either way" {
