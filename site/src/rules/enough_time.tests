@@ -1,7 +1,8 @@
 import random
 import ./conductor { Conductor }
 import ./lines { Line }
-import ./staircases { Staircase }
+import ./nights { staircases_of }
+import ./staircases { Staircase, Station }
 
 // It takes two beats to see a tempo, so a player needs this long to watch the slowest tower.
 const time_to_watch = 300
@@ -81,4 +82,40 @@ test "on the last staircase, watching and then taking one tower at a time leaves
   }
 
   expect tally(ride.passengers).aboard > 0
+}
+
+// A landing starts every station afresh, so these are all the calls that a night can have. The
+// other stations are there to fill the rest of the towers, with riders who mustn't be flung.
+test "at a night's shortest wait, any line or pair of lines leaves time to watch for up to 3 s" {
+  set_time_limit(5m)
+  (one, other) = (each(0..5), each(0..5))
+  if one > other { return }
+  lines = Line.all.filter(it => Int(it) == one or Int(it) == other)
+  rest = Station { name: "The rest", lines: Line.all.filter(it => not lines.has(it)) }
+  stations: List<Station> = [Station { name: "Here", lines }, rest]
+  var landed = Ride(Staircase { title: "", seconds: 17, stations })
+  while landed.phase != :calling { landed.tick() }
+
+  for lateness in -5..=5 {
+    for watching_ticks in 0..=time_to_watch {
+      var ride = copy landed, conductor = Conductor(watching_ticks: watching_ticks)
+      while ride.phase == :calling {
+        if conductor.taps_now(ride, lateness: lateness) { ride.squeeze() }
+        ride.tick()
+      }
+
+      expect ride.passengers.all(it => {
+        it.fate() == if lines.has(it.party.line) { :home } else { :aboard }
+      })
+    }
+  }
+}
+
+test "on a sample of nights, watching for 3 s and tapping up to 50 ms out gets everybody home" {
+  set_time_limit(5m)
+  for night in 1..=9999 by 41 {
+    for staircase in staircases_of(night) {
+      expect is_everybody_home(conducted_ride(staircase, time_to_watch, night % 11 - 5))
+    }
+  }
 }
