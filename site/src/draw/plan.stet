@@ -2,14 +2,16 @@
 import ../rules/lines { Line }
 import ../rules/outcome { Destination }
 import ../rules/ride { Ride }
+import ../rules/staircases { Station }
 import ./point { Point, at }
 
 pub const map_size = at(820.0, 780.0)
+const termini_x = 545.0
 
 // Every staircase is equally wide, which leaves the lines their room however many stations it has.
 pub fn tread(ride: Ride) -> F64 { 144.0 / F64(ride.stations.size) }
 
-// These heights keep a line that leaves a station clear of any that turns off for a terminus.
+// Even six interchanges would leave a terminus's line room to run between each and the next.
 pub fn station_spot(ride: Ride, station: Int) -> Point {
   at(
     194.0 + tread(ride) * F64(station + 1),
@@ -29,20 +31,55 @@ pub fn express_route(ride: Ride) -> List<Point> {
 }
 
 // The termini are in the order of their lines' stations, so that few lines have to cross.
-fn row_of(ride: Ride, line: Line) -> Int {
-  lines = ride.staircase.lines().sorted_by(it => {
+fn lines_by_row(ride: Ride) -> List<Line> {
+  ride.staircase.lines().sorted_by(it => {
     first = ride.stations.find_where(station => station.lines.has(it)) else 0
     first + (ride.stations.find_last_where(station => station.lines.has(it)) else 0)
   })
+}
 
-  lines.find(line) else panic("the staircase has no such line")
+fn row_of(rows: [Line], line: Line) -> Int {
+  rows.find(line) else panic("the staircase has no such line")
+}
+
+// How far below a station's middle a line leaves it, with the lines in the order of their termini.
+fn offset_at(station: Station, rows: [Line], line: Line) -> F64 {
+  11.0 * F64(station.lines.sum(other => (row_of(rows, line) - row_of(rows, other)).clamp(-1, 1)))
+}
+
+// A terminus needs this much height for its title and its crowd.
+const row_height = 131.0
+
+// Two level stretches this far apart have room between them for a bend.
+const headroom = 28.5
+
+// The termini are evenly spaced where they can be. But a line that's bound for a higher one runs
+// out past the columns of those below, so each of those moves down until it's clear of such lines.
+fn terminus_heights(ride: Ride, rows: [Line]) -> List<F64> {
+  var heights = List<F64>()
+  for row in 0..rows.size {
+    var height = 20.0 + 680.0 * (F64(row) + 0.4) / F64(rows.size)
+    if heights.last() is some(above) { height = max(height, above + row_height) }
+    for index, station in ride.stations {
+      for line in rows[..row] {
+        if not station.lines.has(line) { continue }
+        level = station_spot(ride, index).y + offset_at(station, rows, line)
+        if (height - level).abs() < headroom { height = level + headroom }
+      }
+    }
+
+    heights.push(height)
+  }
+
+  heights
 }
 
 pub fn destination_spot(ride: Ride, place: Destination) -> Point {
   match place {
     :depot => at(station_spot(ride, ride.stations.size - 1).x, 690.0)
     :terminus(line) => {
-      at(545.0, 20.0 + 680.0 * (F64(row_of(ride, line)) + 0.4) / F64(ride.castle.towers.size))
+      rows = lines_by_row(ride)
+      at(termini_x, terminus_heights(ride, rows)[row_of(rows, line)])
     }
   }
 }
@@ -50,10 +87,14 @@ pub fn destination_spot(ride: Ride, place: Destination) -> Point {
 // A line's way from a station to its terminus. Each line has a column of its own to run up or down,
 // with room for a bend between it and the next.
 pub fn line_route(ride: Ride, station: Int, line: Line) -> List<Point> {
-  row = row_of(ride, line)
-  side = ride.stations[station].lines.sum(other => (row - row_of(ride, other)).clamp(-1, 1))
-  start = station_spot(ride, station) + at(0.0, 11.0 * F64(side))
-  end = destination_spot(ride, :terminus(line))
+  rows = lines_by_row(ride)
+  (row, heights) = (row_of(rows, line), terminus_heights(ride, rows))
+  (here, spot) = (ride.stations[station], station_spot(ride, station))
+
+  // Two lines that both climb change sides, or one would pass under the other at its first bend.
+  do_all_climb = here.lines.all(it => heights[row_of(rows, it)] < spot.y)
+  start = spot + at(0.0, offset_at(here, rows, line) * if do_all_climb { -1.0 } else { 1.0 })
+  end = at(termini_x, heights[row])
   column = 498.0 - 112.0 * F64(row) / F64(ride.castle.towers.size - 1)
   bevel = ((end.y - start.y) / 2.0).clamp(-10.0, 10.0)
   [
