@@ -3,7 +3,7 @@ import test_tabs { BoundingBox, BrowserTab, TestColor, css, open_tab, role, wait
 import ./rules/conductor { Conductor }
 import ./rules/lines { Line }
 import ./rules/ride { Ride }
-import ./rules/staircases { Classic }
+import ./rules/staircases { Classic, Staircase, Station }
 
 // Opens the first staircase, and waits for the castle to land at Custard Cross.
 pub fn at_first_station(frame_rate: Int = 10) -> BrowserTab {
@@ -171,3 +171,11 @@ pub fn leave_map(tab: BrowserTab, button: Str) {
 
 // What the closing screen says of records, and of a ride that didn't count.
 pub fn news(tab: BrowserTab) -> Text { tab.texts(css(".news")).join(" ") }
+
+// A ride for each castle that a staircase can have, which is any three towers or more.
+pub fn every_castle() -> List<Ride> {
+  choices = List.filled_by(32, bits => Line.all.filter(line => (bits >> Int(line)) & 1 == 1))
+  choices.filter(lines => lines.size >= 3).map(lines => {
+    Ride(Staircase { title: "", seconds: 1, stations: [Station { name: "", lines }] })
+  })
+}

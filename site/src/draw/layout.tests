@@ -1,3 +1,4 @@
+import ../playing { every_castle }
 import ../rules/conductor { Conductor }
 import ../rules/staircases { Classic }
 import ./point { along }
@@ -77,7 +78,7 @@ fn distance_to_bell(spot: Point, hook: Point) -> F64 {
 // Any tower can have a bell beside any other's hoop, since one that's waking gets a warning bell.
 // A lit hoop reaches 24 from its middle, and a bell's outline may add up to 2 to the triangle.
 test "every bell hangs outside every hoop, where its own lollipop touches it only at full tilt" {
-  ride = Ride(Classic.all[each(0..5)].staircase())
+  ride = every_castle()[each(0..16)]
   for line in ride.staircase.lines() {
     hook = bell_hook(ride, line)
     expect distance_to_bell(spine(ride, line, 1.0).lollipop(), hook).is_near(16.0, 3.0)

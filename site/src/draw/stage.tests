@@ -1,7 +1,7 @@
 // These read the canvases back.
 import math { tau }
 import test_tabs { BoundingBox, BrowserTab, TestColor, css, open_tab, wait }
-import ../playing { Twin, announced, at_first_station, figures, is_color }
+import ../playing { Twin, announced, at_first_station, every_castle, figures, is_color }
 import ../reading { Reader, emblems, is_emblem, is_showing, terminus_colors, words_on }
 import ../rules/conductor { Conductor }
 import ../rules/lines { Line }
@@ -244,7 +244,7 @@ test "on an upright phone, Raspberry's lollipop doesn't swing off the stage" {
 }
 
 test "however far a tower swings, its lollipop is in the part of the stage that always shows" {
-  ride = Ride(Classic.all[each(0..5)].staircase())
+  ride = every_castle()[each(0..16)]
   for line in ride.staircase.lines() {
     for tenths in -100..=100 {
       offset = spine(ride, line, F64(tenths) / 10.0).lollipop() - view_center
