@@ -1,10 +1,19 @@
-// The player's timed records. They're saved apart from `Records`, since a tab that's still running
-// the game from before rides were timed would drop whatever it didn't know from there.
+// The player's timed records, and the latest night. They're saved apart from `Records`, since a tab
+// that's still running the game from before rides were timed would drop them from there.
 import json { Json }
+import ./attempt { Attempt, Finish }
+import ./nights { Night }
 import ./records { News, Record, Records, better_of, is_as_good, news_of }
 import ./staircases { Classic }
 
-pub data Logbook { classics: Map<Text, Record> = Map() }
+// `latest` stays once it's finished, so that a tab that was too late can show how it went.
+pub data Logbook {
+  classics: Map<Text, Record> = Map(),
+  nights: Map<Int, Record> = Map(),
+  latest: Attempt? = none,
+  attempts: Int = 0,
+}
+
 pub Logbook is Json
 
 pub fn Logbook.best(self, classic: Classic, untimed: Records) -> Record? {
@@ -34,4 +43,107 @@ pub fn Logbook.note(edit self, classic: Classic, ride: Record, untimed: Records)
   held = @best(classic, untimed)
   @classics[classic.name] = better_of(held, ride)
   news_of(held, ride)
+}
+
+pub fn Logbook.unfinished(self) -> Attempt? {
+  claim result == if @latest is some(kept) and kept.finishes.size < 3 { @latest } else { none }
+
+  attempt = try @latest
+  if attempt.is_finished() { none } else { attempt }
+}
+
+// Starting the night that's unfinished carries it on, since a finished staircase is final. A fresh
+// attempt isn't kept until its first staircase is handed in.
+pub fn Logbook.attempt_at(self, night: Night) -> Attempt {
+  claim result.night == night
+  claim if @unfinished()?.night == night { result == @latest } else { result.finishes.is_empty() }
+
+  if @unfinished() is some(kept) and kept.night == night { return kept }
+  Attempt { number: @attempts + 1, night, finishes: [] }
+}
+
+pub fn Logbook.give_up(edit self, attempt: Attempt) {
+  // Only the attempt that the player was asked about is lost.
+  claim @latest
+    == if (old self).unfinished()?.number == attempt.number { none } else { old @latest }
+  claim identical(self, Logbook { ..old self, latest: @latest })
+
+  if @unfinished()?.number == attempt.number { @latest = none }
+}
+
+// What became of a ride on a night's staircase, with the night as it then stands. A ride is too
+// late if another tab finished its staircase first, and displaced if another night has taken its
+// place.
+pub type Ruling = counted(Attempt, News?) | too_late(Attempt) | displaced
+
+// `attempt` is as it was when this staircase was started.
+pub fn Logbook.hand_in(edit self, attempt: Attempt, finish: Finish) -> Ruling {
+  require not attempt.is_finished()
+
+  // A later staircase counts just if its night is as it left it. A first one counts unless a night
+  // is unfinished, or the latest is this same night, begun since this ride was.
+  claim (result is :counted(_, _))
+    == if attempt.finishes.is_empty() {
+      (old self).unfinished() is none
+        and not (old @latest is some(kept)
+          and kept.night == attempt.night
+          and kept.number >= attempt.number)
+    } else {
+      old @latest == attempt
+    }
+
+  // A ride that counts is added to its night once, and one that doesn't changes nothing.
+  claim match result {
+    :counted(now, _) =>
+      @latest == now and now.night == attempt.night and now.finishes == attempt.finishes + [finish]
+    :too_late(now) => identical(self, old self) and @latest == now and now.night == attempt.night
+    :displaced => identical(self, old self)
+  }
+
+  // No ride ever replaces an unfinished night, or rewrites a staircase that it has finished.
+  claim if (old self).unfinished() is some(kept) {
+    @latest is some(now)
+      and now.number == kept.number
+      and now.night == kept.night
+      and (now.finishes == kept.finishes or now.finishes == kept.finishes + [finish])
+  }
+
+  // Only a finished night makes a record, which is its own.
+  spec held = (old @nights).get(attempt.night)
+  claim if result is :counted(now, news) and now.finishes.size == 3 {
+    @nights.get(attempt.night) == better_of(held, now.total().record())
+      and news == news_of(held, now.total().record())
+  } else {
+    @nights.get(attempt.night) == held and result is not :counted(_, some(_))
+  }
+
+  claim every night: Int {
+    night == attempt.night or @nights.get(night) == (old @nights).get(night)
+  }
+
+  claim identical(@classics, old @classics)
+
+  // No record is lost or made worse.
+  claim every night, record in old @nights { is_as_good(@nights.get(night), record) }
+
+  var now = Attempt { ..attempt, finishes: attempt.finishes + [finish] }
+  if attempt.finishes.is_empty() {
+    if @latest is some(kept) and kept.night == attempt.night and kept.number >= attempt.number {
+      return :too_late(kept)
+    }
+
+    if @unfinished() is not none { return :displaced }
+    @attempts += 1
+    now.number = @attempts
+  } else {
+    kept = @latest else return :displaced
+    if kept.night != attempt.night or kept.number != attempt.number { return :displaced }
+    if kept != attempt { return :too_late(kept) }
+  }
+
+  @latest = now
+  if not now.is_finished() { return :counted(now, none) }
+  (record, ride) = (@nights.get(now.night), now.total().record())
+  @nights[now.night] = better_of(record, ride)
+  :counted(now, news_of(record, ride))
 }

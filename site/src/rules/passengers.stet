@@ -1,4 +1,5 @@
 // Where each party gets off, and where that takes it.
+import json { Json }
 import ./lines { Line }
 import ./parties { Party }
 import ./staircases { Station }
@@ -30,6 +31,7 @@ pub fn line_caught(station: Station, wanted: Line) -> Line {
 
 // These count riders, and not parties.
 pub data Tally { home: Int = 0, astray: Int = 0, aboard: Int = 0 }
+pub Tally is Json
 
 pub fn Tally.total(self) -> Int { @home + @astray + @aboard }
 
