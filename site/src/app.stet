@@ -1,4 +1,5 @@
 // The Jelly Castle Express: tap in time with one tower to fling its riders home.
+import widgets/dialog
 import widgets/shortcuts { Command }
 import ./draw/words { NoProofreader, Proofreader }
 import ./frames { Frames, ScreenFrames }
@@ -6,7 +7,7 @@ import ./game
 import ./sound/band
 import ./sound/speaker { Speaker, WebSpeaker }
 import ./views/closing { Closing }
-import ./views/menu { Menu }
+import ./views/menu { Menu, follow_suggestion }
 import ./views/riding { Riding }
 
 with Frames = ScreenFrames {}, Speaker = WebSpeaker {}, Proofreader = NoProofreader {}
@@ -23,6 +24,13 @@ view Page() {
   var listener = shortcuts.Listener()
 
   fn press(event: KeyEvent) {
+    // The menu's one button works even when none of its controls has the focus.
+    if game.screen == :menu and event.key == " " and event.target_is_self {
+      event.prevent_default()
+      follow_suggestion()
+      return
+    }
+
     if game.screen != :riding { return }
     shortcut = @listener.press(event, riding_commands) else return
     if event.repeat { return }
@@ -44,5 +52,6 @@ view Page() {
       :riding | :paused => <Riding/>
       :closing => <Closing/>
     }
+    <dialog.ConfirmDialog/>
   </main>
 }

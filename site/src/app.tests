@@ -4,6 +4,7 @@ import ./playing { announced, at_first_station, figures, keep_tapping, press, ve
 with test_tabs
 
 test "tapping in time sends Blueberry's ten riders home, and the castle moves on" {
+  set_time_limit(3m)
   tab = at_first_station()
   expect tab.texts(css(".stop")) == ["Stop 1 of 4 Custard Cross Blueberry Line"]
   keep_tapping(tab, 4, 1060ms)

@@ -1,8 +1,10 @@
 // The ride that's under way, and the clock that drives it.
+import ./rules/attempt { Attempt, Finish }
 import ./rules/coach { Verdict, judge_tap }
 import ./rules/conductor { Conductor }
+import ./rules/logbook { Ruling }
 import ./rules/passengers { tally }
-import ./rules/records { News, Record }
+import ./rules/records { News }
 import ./rules/ride { Ride }
 import ./rules/staircases { Classic }
 import ./rules/sway { ticks_per_second }
@@ -18,16 +20,26 @@ const longest_gap_ms = 300.0
 
 pub type Screen = menu | riding | paused | closing
 
+// A night's ride is on the staircase that comes next in its attempt.
+pub type Service = classic(Classic) | night(Attempt)
+
 pub var screen = Screen.menu
 
 // What the player last started.
-pub var service = Classic.trifle
+pub var service = Service.classic(:trifle)
 pub var current = Ride(demonstration)
 var conductor = Conductor()
 pub live score = tally(@current.passengers)
 
-// What the latest finished ride did for its record.
+// What the latest finished ride did for its record, and for its night if it had one.
 pub var news: News? = none
+pub var ruling: Ruling? = none
+
+// That ride's night as it then stood.
+pub live standing: Attempt? = match @ruling {
+  some(:counted(attempt, _)) | some(:too_late(attempt)) => attempt
+  some(:displaced) | none => none
+}
 
 // The part of a tick that has passed since the last whole one.
 pub var spare = 0.0
@@ -37,9 +49,13 @@ var latest_ms: F64? = none
 pub var verdict: Verdict? = none
 var verdict_tick = 0
 
-pub fn start(chosen: Classic) {
+pub fn start(chosen: Service) {
   @service = chosen
-  @current = Ride(chosen.staircase())
+  @current = Ride(match chosen {
+    :classic(classic) => classic.staircase()
+    :night(attempt) => attempt.next_staircase()
+  })
+
   @spare = 0.0
   @verdict = none
   resume()
@@ -109,5 +125,15 @@ fn tick() {
 fn finish() {
   @screen = :closing
   band.hush()
-  @news = saves.note(@service, Record { home: @score.home, ticks: @current.open_ticks })
+  ride = Finish { riders: @score, ticks: @current.open_ticks }
+  match @service {
+    :classic(classic) => {
+      @ruling = none
+      @news = saves.note(classic, ride.record())
+    }
+    :night(attempt) => {
+      @ruling = saves.hand_in(attempt, ride)
+      @news = if @ruling is some(:counted(_, earned)) { earned } else { none }
+    }
+  }
 }

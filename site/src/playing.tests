@@ -1,7 +1,12 @@
 // What the page tests share.
+import json
 import test_tabs { BoundingBox, BrowserTab, TestColor, css, open_tab, role, wait }
+import ./rules/attempt { Attempt, Finish }
 import ./rules/conductor { Conductor }
 import ./rules/lines { Line }
+import ./rules/logbook { Logbook }
+import ./rules/nights { Night, staircases_of }
+import ./rules/passengers { Tally }
 import ./rules/ride { Ride }
 import ./rules/staircases { Classic, Staircase, Station }
 
@@ -48,8 +53,8 @@ pub fn is_color(pixel: TestColor, color: Int) -> Bool {
 }
 
 // A small stage is quicker to paint, so the window is enlarged only for the map.
-pub fn small_tab() -> BrowserTab {
-  tab = open_tab("/")
+pub fn small_tab(address: Str = "/", browser: Str = "tab") -> BrowserTab {
+  tab = open_tab(address, browser: browser)
   tab.resize(320, 200)
   tab
 }
@@ -79,6 +84,12 @@ pub fn Twin.new(tab: BrowserTab, classic: Classic) -> Twin {
   tab.set_frame_rate(4)
   tab.click(css(".departure", showing: classic.title))
   Twin { tab, ride: Ride(classic.staircase()) }
+}
+
+// Follows a staircase that the page has just started.
+pub fn Twin.joining(tab: BrowserTab, staircase: Staircase) -> Twin {
+  tab.set_frame_rate(4)
+  Twin { tab, ride: Ride(staircase) }
 }
 
 // The page falls behind, until the next `squeeze` or `let_page_catch_up`.
@@ -178,4 +189,17 @@ pub fn every_castle() -> List<Ride> {
   choices.filter(lines => lines.size >= 3).map(lines => {
     Ride(Staircase { title: "", seconds: 1, stations: [Station { name: "", lines }] })
   })
+}
+
+// What the board says of the night, which is nothing on a classic staircase or off a ride.
+pub fn night_on_board(tab: BrowserTab) -> Text { tab.texts(css(".board .night")).join("") }
+
+// Saves a night as if this many of its staircases had been ridden with no taps, as by another tab.
+pub fn save_idle_night(tab: BrowserTab, night: Night, finished: Int) {
+  finishes = staircases_of(night)[..finished].map(it => {
+    Finish { riders: Tally { aboard: it.riders() }, ticks: 100 * it.seconds * it.stations.size }
+  })
+
+  logbook = Logbook { latest: Attempt { number: 1, night, finishes }, attempts: 1 }
+  tab.store(:local, "logbook", json.encode(logbook))
 }

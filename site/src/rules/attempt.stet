@@ -31,5 +31,6 @@ pub fn Attempt.total(self) -> Finish {
     astray: @finishes.sum(it => it.riders.astray),
     aboard: @finishes.sum(it => it.riders.aboard),
   }
+
   Finish { riders, ticks: @finishes.sum(it => it.ticks) }
 }

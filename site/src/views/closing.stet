@@ -6,6 +6,7 @@ import ../rules/conductor { conductor_time }
 import ../rules/outcome { destination_of, headline, in_seconds, stars }
 import ../rules/passengers { Passenger }
 import ../rules/staircases { Station, depot }
+import ./onward { Onward }
 import ./picture { Picture }
 import ./rating { Rating }
 
@@ -67,39 +68,6 @@ view RecordNews(riders: Int) {
       }
     }
   </p>
-}
-
-view Onward() {
-  // The buttons wake late, so that a player who's still tapping doesn't skip the map.
-  var is_ready = false
-  live next = game.service.next()
-
-  task get_ready {
-    await sleep(2s)
-    @is_ready = true
-  }
-
-  <div class="row">
-    if @next is some(next) {
-      <button
-        class="primary"
-        disabled={not @is_ready}
-        autofocus={@is_ready}
-        on.click={game.start(next)}
-      >
-        "Next staircase"
-      </button>
-    }
-    <button
-      class.primary={@next is none}
-      disabled={not @is_ready}
-      autofocus={@is_ready and @next is none}
-      on.click={game.start(game.service)}
-    >
-      "Ride again"
-    </button>
-    <button disabled={not @is_ready} on.click={game.show_menu()}>"All staircases"</button>
-  </div>
 }
 
 view Journeys() {

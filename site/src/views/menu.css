@@ -42,32 +42,40 @@ li::before {
   background: white;
 }
 
-.departure {
+.ticket {
   display: flex;
   flex: 1;
   align-items: center;
   justify-content: space-between;
   gap: 0.5rem;
-  padding: 0.55rem 0.9rem;
+  padding: 0.45rem 0.9rem;
+  scroll-margin: 0.5rem;
   border-radius: var(--radius);
   background: var(--panel);
   font-size: 1.05rem;
   line-height: 1.3;
   text-align: start;
 }
-.departure:hover { filter: brightness(1.2) }
-.departure.suggested { background: var(--orange); color: var(--ink) }
-.departure strong { font-weight: bold }
-.departure :global(small) { display: block; color: inherit; font-size: 0.8rem; font-weight: normal }
-.best { text-align: end; white-space: nowrap }
+.ticket:hover { filter: brightness(1.2) }
+.ticket.suggested { background: var(--orange); color: var(--ink) }
+.ticket strong { font-weight: bold }
+.ticket :global(small) { display: block; color: inherit; font-size: 0.8rem; font-weight: normal }
+.best { line-height: 1.05; text-align: end; white-space: nowrap }
 .suggested :global(.rating) { color: inherit }
+
+.nights { display: grid; gap: 0.5rem }
+.nights form { display: flex; flex-flow: row nowrap; align-items: center; gap: 0.5rem }
+.nights h2 { flex: 1; margin: 0; color: var(--gold); font-size: 1.1rem; font-weight: bold }
+.nights input { width: 4.5rem; font-size: 1rem; font-weight: bold; text-align: center }
+.nights form button { align-self: center }
+.nights p { color: var(--astray) }
 
 @media (max-width: 900px) and (orientation: portrait) {
   .menu { grid-template: 62vw auto / minmax(0, 1fr) }
   .stage { order: -1 }
 }
 
-@media (max-width: 900px), (max-height: 680px) {
+@media (max-width: 900px), (max-height: 920px) {
   section { gap: 0.7rem; padding: 1rem }
   h1 { font-size: 2.4rem }
 }

@@ -1,6 +1,18 @@
 .riding { display: grid; grid-template: auto minmax(0, 1fr) / minmax(0, 1fr); height: 100dvh }
 
 .board { display: flex; align-items: center; gap: 0.4rem 1.75rem; padding: 0.6rem 1.25rem }
+.board:has(.night) { position: relative; padding-top: 1.6rem }
+.night {
+  position: absolute;
+  top: 0.35rem;
+  left: 0;
+  margin: 0;
+  padding-inline: inherit;
+  color: var(--gold);
+  font-size: 0.85rem;
+  font-weight: bold;
+  line-height: 1.2;
+}
 .stop { display: flex; flex: 1; align-items: center; gap: 1rem }
 .stop hgroup { display: block }
 h1 { margin: 0; font-size: 1.45rem; font-weight: bold; line-height: 1.2; white-space: nowrap }
@@ -91,6 +103,8 @@ h1 { margin: 0; font-size: 1.45rem; font-weight: bold; line-height: 1.2; white-s
 
 @media (max-height: 480px) {
   .board { padding-block: 0.1rem }
+  .board:has(.night) { padding-top: 1.1rem }
+  .night { top: 0.1rem; font-size: 0.75rem }
   h1, .figures dd { font-size: 1rem }
   .lines { font-size: 0.7rem }
   .announcement { padding-block: 0.15rem; font-size: 0.85rem }

@@ -38,6 +38,7 @@ view Board() {
   live seconds_left = game.current.ticks_left().ceil_div(ticks_per_second)
 
   <header class="board">
+    if game.service is :night(_) { <p class="night">{game.current.staircase.title}</p> }
     <div class="stop">
       if game.current.station() is some(station) {
         <hgroup>

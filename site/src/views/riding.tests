@@ -1,6 +1,7 @@
 import test_tabs { BrowserTab, css, open_tab }
-import ../playing { Twin, is_in_window, window_sizes }
+import ../playing { Twin, is_in_window, night_on_board, save_idle_night, window_sizes }
 import ../rules/conductor { Conductor }
+import ../rules/nights { staircases_of }
 
 with test_tabs
 
@@ -15,7 +16,7 @@ fn expect_everything_to_fit(tab: BrowserTab) {
   for (width, height) in window_sizes {
     tab.resize(width, height)
     expect not tab.overflows_horizontally(css("h1"))
-    boxes = tab.bounding_boxes(css("h1, .line-tag, dt, dd, button, canvas"))
+    boxes = tab.bounding_boxes(css(".night, h1, .line-tag, dt, dd, button, canvas"))
     for i, box in boxes {
       expect is_in_window(box, width, height)
       expect boxes[..i].filter(other => other.overlaps(box)) == []
@@ -26,7 +27,20 @@ fn expect_everything_to_fit(tab: BrowserTab) {
 // These begin and end with the longest names and the highest scores.
 test "in any window, everything on the board is in view and clear of the rest" {
   set_time_limit(5m)
-  var twin = Twin(open_tab("/"), each(:bombe, :midnight)), conductor = Conductor()
+  expect_board_to_fit(Twin(open_tab("/"), each(:bombe, :midnight)))
+}
+
+test "in any window, a night's board fits too, with the night's name on it" {
+  set_time_limit(5m)
+  tab = open_tab("/")
+  save_idle_night(tab, 9999, 2)
+  tab.click(css(".unfinished"))
+  expect night_on_board(tab) == "Night 9999, staircase 3 of 3"
+  expect_board_to_fit(Twin.joining(tab, staircases_of(9999)[2]))
+}
+
+fn expect_board_to_fit(take twin: Twin) {
+  var conductor = Conductor()
   last_stop = twin.ride.stations.size - 1
   while twin.ride.stop <= last_stop {
     if conductor.taps_now(twin.ride) { twin.squeeze() }
