@@ -39,10 +39,12 @@ pub fn press(tab: BrowserTab, way: Str) {
 
 pub fn verdict_shown(tab: BrowserTab) -> Text { tab.texts(css(".squeeze")).join("") }
 
-pub fn figures(tab: BrowserTab) -> List<Text> { tab.texts(css(".figures:not(.times) dd")) }
+pub fn figures(tab: BrowserTab) -> List<Text> {
+  tab.texts(css(".figures:not(.times, .standing *) dd"))
+}
 
 // The player's time, and then the conductor's.
-pub fn times(tab: BrowserTab) -> List<Text> { tab.texts(css(".times dd")) }
+pub fn times(tab: BrowserTab) -> List<Text> { tab.texts(css(".times:not(.standing *) dd")) }
 
 pub fn announced(tab: BrowserTab) -> Text { tab.texts(role(:status)).join("") }
 

@@ -7,7 +7,8 @@ h1 { margin: 0; font-size: 1.6rem; font-weight: bold }
 .journeys { min-height: 12rem; overflow-y: auto; background: none }
 .journeys :global(:is(table, tr, th, td)) { background: var(--night) }
 .home, .astray { font-weight: bold }
-.news { margin: 0; color: var(--gold); font-weight: bold }
+.news { margin: 0; font-weight: bold }
+.news:not(.astray) { color: var(--gold) }
 small { display: block; color: var(--lilac); font-size: 0.75rem; line-height: 1.1 }
 
 /* Only the section scrolls, so that reaching a button never takes the map out of view. */
@@ -15,7 +16,6 @@ small { display: block; color: var(--lilac); font-size: 0.75rem; line-height: 1.
   .closing { grid-template-columns: repeat(2, minmax(0, 1fr)) }
   section { padding: 1rem }
   h1 { font-size: 1.3rem }
-  .figures { flex-wrap: wrap; gap: 0.5rem 1rem }
   .journeys { flex: none }
 }
 

@@ -5,10 +5,12 @@ import ../game
 import ../rules/conductor { conductor_time }
 import ../rules/outcome { destination_of, headline, in_seconds, stars }
 import ../rules/passengers { Passenger }
-import ../rules/staircases { Station, depot }
+import ../rules/staircases { Station }
+import ./figures { Riders, Times }
 import ./onward { Onward }
 import ./picture { Picture }
 import ./rating { Rating }
+import ./standing { NightStanding }
 
 data Journey { party: Text, riders: Int, wanted: Text, got_off: Text, ended_up: Text }
 Journey is fields.Fields
@@ -34,40 +36,32 @@ pub view Closing() {
         <hgroup><p>{game.current.staircase.title}</p><h1>{headline(game.score)}</h1></hgroup>
         <Rating stars={stars(game.score.home, game.score.total())}/>
       </header>
-      <dl class="figures">
-        <div class="home"><dt>"Home"</dt><dd>"{game.score.home} of {game.score.total()}"</dd></div>
-        <div class.astray={game.score.astray > 0}>
-          <dt>"Astray"</dt><dd>"{game.score.astray}"</dd>
-        </div>
-        <div><dt>"In the {depot}"</dt><dd>"{game.score.aboard}"</dd></div>
-      </dl>
+      <Riders riders={game.score}/>
       <Times ticks={game.current.open_ticks} conductor_ticks={@conductor_ticks}/>
-      <RecordNews riders={game.score.total()}/>
+      if game.standing is some(attempt) { <NightStanding attempt={attempt}/> }
+      <Notice/>
       <Onward/>
       <Journeys/>
     </section>
   </div>
 }
 
-view Times(ticks: Int, conductor_ticks: Int) {
-  <dl class="figures times">
-    <div><dt>"Time"</dt><dd>{in_seconds(ticks)}</dd></div>
-    <div><dt>"Conductor's time"</dt><dd>{in_seconds(conductor_ticks)}</dd></div>
-  </dl>
-}
-
-view RecordNews(riders: Int) {
-  news = game.news else return
-
-  <p class="news">
-    match news {
-      :set => "New record set!"
-      :beaten(record) => {
-        time = record.ticks.map(ticks => " in {in_seconds(ticks)}") else ""
-        "Record beaten! It was {record.home} of {riders}{time}."
-      }
+view Notice() {
+  match (game.ruling, game.news) {
+    (some(:too_late(_)), _) => <p class="news astray">
+      "This ride didn't count. Another tab finished this staircase first."
+    </p>
+    (some(:displaced), _) => <p class="news astray">
+      "This ride didn't count. Another tab has started a night in this one's place."
+    </p>
+    (_, some(:set)) => <p class="news">"New record set!"</p>
+    (_, some(:beaten(record))) => {
+      riders = game.standing?.total().riders else game.score
+      time = record.ticks.map(ticks => " in {in_seconds(ticks)}") else ""
+      <p class="news">"Record beaten! It was {record.home} of {riders.total()}{time}."</p>
     }
-  </p>
+    (_, none) => {}
+  }
 }
 
 view Journeys() {

@@ -1,0 +1,259 @@
+// These ride whole nights in the page. night_service.tests has the ways to choose one.
+import clock { FakeClock }
+import test_tabs { BrowserTab, css, wait }
+import ./playing {
+  Twin, figures, is_in_window, leave_map, news, night_on_board, save_idle_night, sit_out_the_ride,
+  small_tab, times, window_sizes,
+}
+import ./rules/conductor { Conductor }
+import ./rules/nights { Night, staircases_of }
+import ./rules/passengers { tally }
+
+with test_tabs, Clock = FakeClock {}
+
+// The night's heading, stars and figures.
+fn standing(tab: BrowserTab) -> List<Text> { tab.texts(css(".standing :is(h2, .rating, dd)")) }
+
+fn buttons(tab: BrowserTab) -> List<Text> { tab.texts(css(".row button")) }
+
+fn records_on_menu(tab: BrowserTab) -> List<Text> { tab.texts(css(".best:has(small)")) }
+
+fn go_on(tab: BrowserTab) {
+  wait(2s)
+  tab.press("space")
+}
+
+fn conduct(tab: BrowserTab, night: Night, leg: Int) {
+  var twin = Twin.joining(tab, staircases_of(night)[leg])
+  twin.conduct()
+}
+
+const stops_of_night_42: List<List<Text>> = [
+  [
+    "Candy Wharf, Raspberry, Mint",
+    "Glaze Inn, Grape",
+    "Sorbet Sidings, Mint",
+    "Fondant Fields, Lemon",
+  ],
+  [
+    "Pavlova Park, Grape",
+    "Marzipan Arch, Lemon",
+    "Ripple Road, Blueberry, Mint",
+    "Syllabub, Raspberry, Grape",
+    "Pectin Rye, Blueberry",
+  ],
+  [
+    "Praline Pier, Blueberry",
+    "Vanilla Vale, Raspberry, Lemon",
+    "Toffee Cross, Grape, Mint",
+    "Nougat Hill, Raspberry, Blueberry",
+    "Fizzbury Park, Lemon, Mint",
+    "Battenberg, Grape",
+  ],
+]
+
+// Rides a staircase of night 42, and expects the board to name each of its stations and lines.
+fn ride_night_42(tab: BrowserTab, leg: Int, is_conducted: Bool) {
+  expect night_on_board(tab) == "Night 42, staircase {leg + 1} of 3"
+  var twin = Twin.joining(tab, staircases_of(42)[leg])
+  var conductor = Conductor()
+  var stops = List<Text>()
+  while twin.ride.phase != :ended {
+    if conductor.taps_now(twin.ride) and is_conducted { twin.squeeze() }
+    twin.tick()
+    if twin.ride.phase == :calling and twin.ride.phase_ticks == 0 {
+      twin.let_page_catch_up()
+      stops.push(tab.texts(css(".stop h1, .line-tag")).join(", ").replace(" Line", ""))
+    }
+  }
+
+  expect stops == stops_of_night_42[leg]
+  sit_out_the_ride(tab)
+}
+
+test "night 42, opened by a link and ridden with no taps, takes 298 s and makes only its own record" {
+  set_time_limit(15m)
+  tab = small_tab(address: "/?night=42")
+  tab.resize(740, 360)
+  tab.press("space")
+  ride_night_42(tab, 0, false)
+  expect times(tab)[0] == "96.00 s" and news(tab) == ""
+  expect buttons(tab) == ["Next staircase", "All staircases"]
+  tab.press("space")
+  expect night_on_board(tab) == ""
+
+  go_on(tab)
+  ride_night_42(tab, 1, false)
+  expect times(tab)[0] == "100.00 s" and news(tab) == ""
+  expect standing(tab) == ["Night 42: third staircase next", "0 of 119", "196.00 s"]
+
+  go_on(tab)
+  ride_night_42(tab, 2, false)
+  expect times(tab) == ["102.00 s", "47.95 s"] and figures(tab) == ["0 of 100", "0", "100"]
+  expect standing(tab) == ["All of night 42", "☆☆☆", "0 of 219", "0", "219", "298.00 s", "111.32 s"]
+  expect tab.texts(css(".legs tbody tr")) == [
+    "First 0 of 49 0 astray, 49 in the Fridge 96.00 s conductor 27.51 s",
+    "Second 0 of 70 0 astray, 70 in the Fridge 100.00 s conductor 35.86 s",
+    "Third 0 of 100 0 astray, 100 in the Fridge 102.00 s conductor 47.95 s",
+  ]
+  expect news(tab) == "New record set!" and buttons(tab) == ["Ride again", "All staircases"]
+
+  leave_map(tab, "All staircases")
+  expect records_on_menu(tab) == ["☆☆☆ 0 of 219 in 298.00 s"]
+  expect tab.has_text(css(".offered"), "298.00 s") and tab.count(css(".unfinished")) == 0
+  tab.type("Night number", "43")
+  expect records_on_menu(tab) == []
+}
+
+test "night 42, typed on another day and played well, has the same stations, even with no room to save" {
+  set_time_limit(15m)
+  Clock.ms += 400 * 86_400_000
+  tab = small_tab(browser: "another")
+  tab.resize(740, 360)
+  tab.set_storage_full(true)
+  tab.type("Night number", "42")
+  for leg in 0..3 {
+    go_on(tab)
+    ride_night_42(tab, leg, true)
+  }
+
+  expect standing(tab) == ["All of night 42", "★★★", "219 of 219", "0", "0", "111.32 s", "111.32 s"]
+}
+
+test "the conductor's play gets the conductor's time, and doing so again with a pause is only a tie" {
+  set_time_limit(15m)
+  tab = small_tab(address: "/?night=8")
+  tab.press("space")
+  for leg in 0..3 {
+    if leg > 0 { go_on(tab) }
+    conduct(tab, 8, leg)
+    expect figures(tab)[1..] == ["0", "0"] and times(tab)[0] == times(tab)[1]
+  }
+
+  result = standing(tab)
+  expect result[1] == "★★★" and result[5] == result[6] and news(tab) == "New record set!"
+
+  go_on(tab)
+  expect night_on_board(tab) == "Night 8, staircase 1 of 3"
+  var twin = Twin.joining(tab, staircases_of(8)[0]), conductor = Conductor()
+  while twin.ride.phase != :ended {
+    if conductor.taps_now(twin.ride) { twin.squeeze() }
+    twin.tick()
+    if twin.ride.stop == 1 and twin.ride.phase == :calling and twin.ride.phase_ticks == 250 {
+      twin.let_page_catch_up()
+      tab.press("escape")
+      wait(1m)
+      tab.press("escape")
+    }
+  }
+
+  sit_out_the_ride(tab)
+  for leg in 1..3 {
+    go_on(tab)
+    conduct(tab, 8, leg)
+  }
+
+  expect standing(tab) == result and news(tab) == ""
+}
+
+test "a night outlasts a reload, a later day and a classic ride, but not its unfinished staircase" {
+  set_time_limit(15m)
+  tab = small_tab(address: "/?night=42")
+  tab.press("space")
+  sit_out_the_ride(tab)
+  go_on(tab)
+  var twin = Twin.joining(tab, staircases_of(42)[1]), conductor = Conductor()
+  while tally(twin.ride.passengers).home == 0 {
+    if conductor.taps_now(twin.ride) { twin.squeeze() }
+    twin.tick()
+  }
+
+  twin.let_page_catch_up()
+  expect figures(tab)[1] == "4 of 70"
+  Clock.ms += 86_400_000
+  tab.reload()
+  offer: List<Text> = [
+    "Carry on night 42 Second staircase next. 0 home in 96.00 s so far. All aboard!",
+  ]
+  expect tab.texts(css(".unfinished")) == offer
+  expect tab.has_text(css(".offered"), "Night 42") and records_on_menu(tab) == []
+
+  twin = Twin(tab, :trifle)
+  twin.conduct()
+  expect standing(tab) == []
+  leave_map(tab, "All staircases")
+  tab.type("Night number", "43")
+  tab.click(css(".offered"))
+  tab.click("Keep night 42")
+  expect tab.texts(css(".unfinished")) == offer
+
+  for leg in 1..3 {
+    go_on(tab)
+    expect night_on_board(tab) == "Night 42, staircase {leg + 1} of 3"
+    sit_out_the_ride(tab)
+  }
+
+  expect standing(tab)[2..6] == ["0 of 219", "0", "219", "298.00 s"]
+  leave_map(tab, "All staircases")
+  expect tab.count(css(".unfinished")) == 0
+}
+
+test "when two tabs finish the same staircase, the first stands, and the other says so" {
+  set_time_limit(15m)
+  (first, other) = (small_tab(), small_tab())
+  save_idle_night(first, 42, 1)
+  for tab in [first, other] {
+    tab.set_frame_rate(4)
+    tab.reload()
+    tab.click(css(".unfinished"))
+  }
+
+  other.hide()
+  sit_out_the_ride(first)
+  other.show()
+  other.click("Carry on")
+  conduct(other, 42, 1)
+  expect figures(other)[0] == "70 of 70"
+  expect news(other) == "This ride didn't count. Another tab finished this staircase first."
+  expect news(first) == ""
+  for tab in [first, other] {
+    expect standing(tab) == ["Night 42: third staircase next", "0 of 119", "196.00 s"]
+    leave_map(tab, "Next staircase")
+    expect night_on_board(tab) == "Night 42, staircase 3 of 3"
+  }
+}
+
+test "a ride doesn't replace a night that another tab has saved meanwhile" {
+  set_time_limit(5m)
+  tab = small_tab(address: "/?night=42")
+  tab.press("space")
+  save_idle_night(tab, 43, 1)
+  conduct(tab, 42, 0)
+  expect news(tab) == "This ride didn't count. Another tab has started a night in this one's place."
+  expect standing(tab) == [] and buttons(tab) == ["All staircases"]
+  go_on(tab)
+  expect tab.has_text(css(".unfinished"), "Carry on night 43")
+}
+
+test "in any window, a night's closing screens fit, and keep the map in view" {
+  set_time_limit(10m)
+  tab = small_tab()
+  save_idle_night(tab, 9999, 1)
+  for leg in 1..3 {
+    go_on(tab)
+    conduct(tab, 9999, leg)
+    wait(2s)
+    for (width, height) in window_sizes {
+      tab.resize(width, height)
+      for button in buttons(tab).reversed() {
+        tab.focus(button)
+        expect is_in_window(tab.bounding_box(button), width, height)
+        expect is_in_window(tab.bounding_box(css(".map")), width, height)
+      }
+
+      expect not tab.overflows_horizontally(css("html, section, .standing, .standing > *"))
+    }
+
+    tab.resize(320, 200)
+  }
+}
