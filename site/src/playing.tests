@@ -205,3 +205,15 @@ pub fn save_idle_night(tab: BrowserTab, night: Night, finished: Int) {
   logbook = Logbook { latest: Attempt { number: 1, night, finishes }, attempts: 1 }
   tab.store(:local, "logbook", json.encode(logbook))
 }
+
+// Starts one of a night's staircases, after no taps on those before it.
+pub fn Twin.on_night(tab: BrowserTab, night: Night, leg: Int) -> Twin {
+  if leg > 0 { save_idle_night(tab, night, leg) }
+  tab.type("Night number", "{night}")
+  tab.press("enter")
+  Twin.joining(tab, staircases_of(night)[leg])
+}
+
+// Each of these maps has an interchange whose lines both climb. The first has three termini, and
+// the others have theirs moved down as far as any such map does.
+pub const awkward_maps: List<(Night, Int)> = [(6, 0), (23, 1), (67, 2)]

@@ -223,6 +223,33 @@ test "when two tabs finish the same staircase, the first stands, and the other s
   }
 }
 
+test "a tab that's second to finish a night shows the first one's result, and makes no record" {
+  set_time_limit(5m)
+  var twin = Twin.on_night(small_tab(), 42, 2)
+  save_idle_night(twin.tab, 42, 3)
+  saved = twin.tab.stored(:local, "logbook")
+  twin.conduct()
+  expect news(twin.tab) == "This ride didn't count. Another tab finished this staircase first."
+  expect standing(twin.tab)[2..6] == ["0 of 219", "0", "219", "298.00 s"]
+  expect twin.tab.stored(:local, "logbook") == saved
+
+  // Riding again would replace a night that has been begun since, so it asks.
+  save_idle_night(twin.tab, 43, 1)
+  go_on(twin.tab)
+  twin.tab.click("Start night 42")
+  expect night_on_board(twin.tab) == "Night 42, staircase 1 of 3"
+}
+
+test "if another tab ends the night while this one is at its map, going on leads to the menu" {
+  set_time_limit(5m)
+  var twin = Twin.on_night(small_tab(), 42, 0)
+  twin.conduct()
+  expect standing(twin.tab) == ["Night 42: second staircase next", "49 of 49", "27.51 s"]
+  save_idle_night(twin.tab, 42, 3)
+  go_on(twin.tab)
+  expect twin.tab.count(css(".departure")) == 5 and twin.tab.count(css(".unfinished")) == 0
+}
+
 test "a ride doesn't replace a night that another tab has saved meanwhile" {
   set_time_limit(5m)
   tab = small_tab(address: "/?night=42")

@@ -1,6 +1,6 @@
 // These read the closing map back from the page.
 import test_tabs { BrowserTab }
-import ../playing { Twin, is_color, play_midnight_with_mishaps, small_tab }
+import ../playing { Twin, awkward_maps, is_color, play_midnight_with_mishaps, small_tab }
 import ../reading {
   Reader, emblems, is_emblem, is_showing, map_pixel, on_map, shirt_colors, words_on,
 }
@@ -29,8 +29,8 @@ fn trifle_with_mishaps() -> Twin {
 }
 
 // Every other station goes well. At the rest, the taps are for a tower that isn't wanted there.
-fn sloppy_ride(classic: Classic) -> Twin {
-  var twin = Twin(small_tab(), classic), conductor = Conductor()
+fn sloppy_ride(take twin: Twin) -> Twin {
+  var conductor = Conductor()
   twin.play_on(ride => {
     is_on_beat = conductor.taps_now(ride)
     station = ride.station() else return false
@@ -113,7 +113,16 @@ fn count_by_hand(ride: Ride, caught: Line?) -> Text {
 
 test "after a sloppy ride on any staircase, every word on the map is true" {
   set_time_limit(5m)
-  twin = sloppy_ride(Classic.all[each(0..5)])
+  expect_true_words(sloppy_ride(Twin(small_tab(), Classic.all[each(0..5)])))
+}
+
+test "after a sloppy ride on a night's most awkward map, every word is true" {
+  set_time_limit(5m)
+  (night, leg) = awkward_maps[2]
+  expect_true_words(sloppy_ride(Twin.on_night(small_tab(), night, leg)))
+}
+
+fn expect_true_words(twin: Twin) {
   (ride, map) = (twin.ride, read_map(twin))
   expect ride.passengers.any(it => it.fate() == :astray)
   expect map.stations == ride.stations.map(it => it.name)
@@ -217,7 +226,13 @@ test "after mishaps on Trifle Steps, the band walks the Blueberry Line and not i
 
 test "after a sloppy ride on any staircase, every party walks the way that it really went" {
   set_time_limit(5m)
-  twin = sloppy_ride(Classic.all[each(0..5)])
+  twin = sloppy_ride(Twin(small_tab(), Classic.all[each(0..5)]))
   expect twin.ride.passengers.any(it => it.fate() == :astray)
   _ = watch_the_walk(twin)
+}
+
+test "after a sloppy ride on a night's most awkward map, every party walks the way that it went" {
+  set_time_limit(5m)
+  (night, leg) = awkward_maps[2]
+  _ = watch_the_walk(sloppy_ride(Twin.on_night(small_tab(), night, leg)))
 }

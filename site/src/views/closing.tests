@@ -2,8 +2,8 @@ import test_tabs { BrowserTab, TestColor, css, open_tab, role, wait }
 import ../draw/plan { destination_spot, line_route, yard }
 import ../draw/point { Point, at }
 import ../playing {
-  Twin, after_a_mixed_ride, figures, is_color, is_in_window, play_midnight_with_mishaps, play_well,
-  sit_out_the_ride, small_tab, times, window_sizes,
+  Twin, after_a_mixed_ride, awkward_maps, figures, is_color, is_in_window,
+  play_midnight_with_mishaps, play_well, sit_out_the_ride, small_tab, times, window_sizes,
 }
 import ../reading { on_map, shirt_colors, terminus_colors }
 import ../rules/lines { Line }
@@ -182,7 +182,25 @@ fn trace_stretch(tab: BrowserTab, line: Line, from: Point, to: Point) -> Text {
 test "on every map, a line is hidden only where it goes straight under one other" {
   set_time_limit(5m)
   classic = Classic.all[each(0..5)]
-  (ride, tab) = (Ride(classic.staircase()), after_an_idle_ride(classic))
+  expect_traceable_lines(after_an_idle_ride(classic), Ride(classic.staircase()))
+}
+
+test "on a night's most awkward maps, too, a line is hidden only where it goes straight under" {
+  set_time_limit(5m)
+  (night, leg) = awkward_maps[each(0..3)]
+  var twin = Twin.on_night(small_tab(), night, leg)
+  twin.conduct()
+  twin.tab.resize(1280, 800)
+  wait(4s)
+  expect_network(twin.tab, twin.ride)
+  expect_traceable_lines(twin.tab, twin.ride)
+  for line in twin.ride.staircase.lines() {
+    riders = twin.ride.passengers.filter(it => it.party.line == line).sum(it => it.party.riders)
+    expect_crowd(twin.tab, twin.ride, :terminus(line), [(riders, line)])
+  }
+}
+
+fn expect_traceable_lines(tab: BrowserTab, ride: Ride) {
   for index, station in ride.stations {
     for line in station.lines {
       // The ends are under the station's dot and the terminus's sign.
