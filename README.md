@@ -22,8 +22,8 @@ bead on each coming beat.
 
 Rush or drag, and a neighbor swings instead. It gets a warning bell, which has its letter too, but is
 hollow and hangs from a no-entry sign. If that rings, its riders take whatever line is at that station.
-Anyone who never gets off spends the night in the Fridge. There are five staircases, and from the third
-on there are interchanges, where two towers want tapping at once.
+Anyone who never gets off spends the night in the Fridge. There are five classic staircases, and from
+the third on there are interchanges, where two towers want tapping at once.
 
 ### Times and records
 
@@ -56,8 +56,8 @@ a night, no two nights have the same lines throughout, and every pair of lines m
   count. Nor does a ride count if another tab has meanwhile put a night in its night's place. If another
   tab has ended the night, "Next staircase" leads to the menu.
 - On the menu, the one button carries on an unfinished night, or else starts a night that you chose, or
-  else the first old staircase that isn't perfect, or else tonight. It works from the number field too,
-  where Enter starts the night that's typed. While that isn't a night, neither key starts anything
+  else the first classic staircase that isn't perfect, or else tonight. It works from the number field
+  too, where Enter starts the night that's typed. While that isn't a night, neither key starts anything
   there, and the one button never starts tonight in its place.
 
 ## The rules that it keeps
@@ -96,14 +96,14 @@ if it comes within a quarter of a second of the last.
 - **Tested, of bells:** on castles of three, four and five towers, every tower's wanted bell is read
   back with its color and letter, and its warning bell as hollow, with its letter. No other tower has
   one. Raspberry's two bells differ in shades of grey. Each bell hangs where its lollipop strikes it,
-  and clear of every hoop.
-- **Tested, of words:** at every station of every staircase, each lollipop and bead has its own line's
+  and clear of every hoop, on every castle that a night can have.
+- **Tested, of words:** at every station of every classic, each lollipop and bead has its own line's
   letter, and each sign names its own station or terminus.
 
 ### Every staircase leaves enough time
 
 An interchange asks for two rhythms, and needn't force them. Enough time comes first. So the last
-staircase waits 16 s at each station, which leaves time to watch for 3 s and then tap for both towers,
+classic waits 16 s at each station, which leaves time to watch for 3 s and then tap for both towers,
 though someone who joins in at once can take them one by one instead.
 
 A stand-in player, the conductor, watches each station for a second and then taps for every wanted
@@ -112,14 +112,18 @@ tower, never twice within 150 ms. It also plays beside the menu.
 - **Proved:** the castle skips no station, and closes its doors just when the timetable's seconds are
   up or nobody aboard wants that station. The conductor keeps to its wait and its 150 ms.
 - **Proved,** by having the build play all fifteen rides: the conductor gets everybody home on each
-  staircase, whether its taps are on the beat, all 50 ms early or all 50 ms late.
+  classic, whether its taps are on the beat, all 50 ms early or all 50 ms late.
 - **Where that proof stops:** it covers just those rides, with a wait of exactly one second at each
-  station. It shows that each staircase can be won, and not that everyone who keeps the beat wins.
-- **Tested:** the conductor wins after any wait of up to 3 s, which is over two sways of the slowest
-  tower, with all its taps out by the same amount, up to 50 ms. On the first four staircases it wins
-  after a sample of waits up to 5 s. It wins fifty rides with each tap up to 60 ms out, and its key
-  presses win the hardest staircase in the real page. There, someone who watches for 3 s has no time
-  to take the towers one by one.
+  station. It shows that each classic can be won, and not that everyone who keeps the beat wins.
+- **Tested, of the classics:** the conductor wins after any wait of up to 3 s, which is over two sways
+  of the slowest tower, with all its taps out by the same amount, up to 50 ms. On the first four it
+  wins after a sample of waits up to 5 s. It wins fifty rides with each tap up to 60 ms out, and its
+  key presses win the hardest staircase in the real page. There, someone who watches for 3 s has no
+  time to take the towers one by one.
+- **Tested, of nights:** a landing starts every station afresh, so each line and each pair of lines is
+  played once, on a castle of five towers with the shortest wait of 17 s. After any wait of up to 3 s,
+  with all taps out by the same amount up to 50 ms, its riders get home and nobody else is flung. The
+  conductor also rides 244 whole nights after a wait of 3 s. None of that is proved.
 
 ### The closing map shows where each rider really ended up
 
@@ -134,22 +138,48 @@ tower, never twice within 150 ms. It also plays beside the menu.
   by hand. One is on the first staircase. The other is on the last, and has riders at all five termini
   and in the Fridge. For that ride, and a perfect one on each of the middle three, every rider's shirt
   and every line's color is read back from the canvas. A crowd of any size fits beside its terminus.
-- **Tested, of its lines:** on every staircase, each line is traced pixel by pixel from each of its
-  stations to its terminus. One that passes under another goes in and comes out on the same straight
-  course, with no bend or fork hidden. A new staircase may need the heights in draw/plan.stet adjusted.
+- **Tested, of its lines:** on every classic and three awkward staircases of nights, each line is traced
+  pixel by pixel from each of its stations to its terminus. One that passes under another goes in and
+  comes out on the same straight course, with no bend or fork hidden. On every staircase of every
+  night, the plan that's drawn from keeps each bend clear of the other lines, and gives each crowd its
+  room. A terminus moves down if a line would pass too near, which suits up to six stations.
 - **Tested, of its words:** each station and destination has its own name, and each caption counts just
   the riders who are there. They're read after those two rides with mishaps, and after a sloppy ride on
-  each staircase.
+  each classic and on one staircase of a night.
 - **Tested, of the walk:** every party is seen on the way that it really went, and no shirt is seen on
   a track where its riders shouldn't be. That's watched after the first ride with mishaps, and after
-  the five sloppy ones.
+  the six sloppy ones.
 - **Tested, of seeing it:** the whole map stays in view in thirteen sizes of window. Its buttons do
   nothing for two seconds, so that a stray press of any kind can't skip it.
 
+### A night is the same for everybody, and each of its staircases counts once
+
+- **Tested, for all 9999 nights:** each keeps to the table and to the rules for lines and names, no two
+  are alike, and all ten pairs of lines meet. A checksum of them all fails if any night ever changes.
+- **Proved:** a ride that counts is added to its night once, and one that doesn't changes nothing. A
+  second or third staircase counts just if its night is as it was when that ride began. No ride
+  replaces an unfinished night, or rewrites a staircase that it has finished. A night's figures are the
+  sums of its staircases'. Giving up a night loses only the go at it that was named.
+- **Where those proofs stop:** at the logbook, as a value. That the page hands in the ride that was
+  played, asks before it gives up a night, and saves and shows it all is only tested.
+- **Tested:** whole nights in the real page, across a reload, on another day, in two tabs, and with no
+  room to save. Three tabs that act in any order agree with a plain model. The menu, its question, the
+  board and the closing screens fit thirteen sizes of window, though the side panels may scroll.
+- **Not covered:** a browser has no lock on its storage, so if two tabs save within a few milliseconds
+  of each other, one of the two saves may be lost.
+
+### No record is lost or made worse
+
+- **Proved:** a ride's time grows by a tick for each tick at open doors, and at no other.
+- **Proved:** noting a ride leaves the better of it and the record, and changes no other record. An
+  untimed record stays until a ride is as good. There's news of a record just when the ride is better,
+  so never for a tie. Only a night's third staircase can change a night's record, and only that night's.
+  Working out stars can't fail, whatever number was saved.
+- **Tested:** saving and loading records, the times that are shown, and the conductor's. Times and
+  nights are saved under a key of their own, so a tab that still runs the untimed game can't drop them.
+
 ### Also
 
-- **Proved:** noting a ride never lowers a record, nor changes another staircase's. Working out stars
-  can't fail, whatever number was saved. Saving and loading records is only tested.
 - **Tested:** taps are asked for only at open doors, and for just the towers that want them. The board
   fits thirteen sizes of window, from 320 pixels wide. A key that's held down counts once.
 - **Tested:** which notes are asked for at the first station, that every tower's hum swells on its
@@ -169,7 +199,9 @@ tower, never twice within 150 ms. It also plays beside the menu.
 | draw/words.stet | The port by which a test reads the words on a canvas |
 | sound/ | The tunes and hums, and the Web Audio that plays them |
 | views/ | The menu, the ride and the closing screen |
-| game.stet | The current ride, its clock and the saved records |
+| game.stet | The current ride and its clock |
+| night_service.stet | The night that's on offer, and the ways to start one |
+| saves.stet | The saved records and the unfinished night, whose rules are in rules/logbook.stet |
 | frames.stet | The port by which a test makes taps fall between frames |
 
 It uses Stet's look, icons, dialog, shortcuts and data table. It leaves out toasts, since news of a

@@ -1,5 +1,5 @@
-// The proof that every staircase can be won. The page doesn't import this, so it never plays these
-// rides.
+// The proof that every classic staircase can be won. The page doesn't import this, so it never
+// plays these rides.
 import ./conductor { conducted_ride }
 import ./passengers { tally }
 import ./ride { Ride }
