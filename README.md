@@ -25,10 +25,25 @@ hollow and hangs from a no-entry sign. If that rings, its riders take whatever l
 Anyone who never gets off spends the night in the Fridge. There are five classic staircases, and from
 the third on there are interchanges, where two towers want tapping at once.
 
+### The run-up after a pause
+
+If the doors were open when the ride paused, whether you paused it or left the window, carrying on
+begins with a count of 3, 2, 1, a second each. Meanwhile the towers sway, the hoops light, the beads run
+and the hums swell, so that you can find the beat, which goes straight on when the count ends.
+
+- "Leaves in" and the ride's time stand still. The one button does nothing, and no press is kept for
+  later. You can still mute, or pause again, and then the next run-up is a whole one.
+- The run-up leads up to the moment at which you paused. Each tower starts three seconds back in its
+  sway, keeps its width, and is just where you left it when the count ends. So a pause neither costs
+  you a swing nor wins you one.
+- Nobody is flung during the count. If a tower is swinging wide enough to reach its bell, that bell is
+  held out of its way until the count ends.
+- There's no run-up between stations, after "Start again", or for the conductor beside the menu.
+
 ### Times and records
 
-A ride's time is how long its doors were open, so flops and pauses don't count. The closing screen
-shows it beside the conductor's, who watches each station for a second and then taps on the beat.
+A ride's time is how long its doors were open, so flops, pauses and run-ups don't count. The closing
+screen shows it beside the conductor's, who watches each station for a second and then taps on the beat.
 
 A record is the most riders home, and among equals the least time. A tie beats nothing. A record from
 before rides were timed has no time, until a ride gets at least as many home.
