@@ -1,4 +1,5 @@
-// One ride down a staircase. Only two things ever happen to it: a tick passes, or it's squeezed.
+// One ride down a staircase. Only three things ever happen to it: a tick passes, it's squeezed, or
+// it's carried on after a pause.
 import ./castle { Castle, Tower, has_just_landed, has_swung_freely, is_no_wider, is_squeezed_once }
 import ./lines { Line }
 import ./passengers { Exit, Passenger, line_caught }
@@ -7,6 +8,7 @@ import ./sway { bell_lean, ticks_per_second }
 
 pub const flop_ticks = 240
 const leaving_ticks = 190
+const run_up_ticks = 3 * ticks_per_second
 
 // The castle flops down to a station, calls there, and waves its riders off before it leaves. After
 // the last station it flops once more, into the depot.
@@ -14,6 +16,8 @@ pub type Phase = flopping | calling | leaving | ended
 
 // `stop` is the station that the castle is at or is heading for. `clock` counts the ticks of the
 // whole ride, and `phase_ticks` those of this phase. `open_ticks` is the ride's time.
+// `run_up_left` counts down the ticks of a run-up, in which the call stands still. The clock goes
+// on, so that riders who were in the air come down.
 pub type Ride {
   pub readonly staircase: Staircase,
   pub readonly stations: List<Station>,
@@ -24,8 +28,11 @@ pub type Ride {
   pub readonly phase_ticks: Int = 0,
   pub readonly clock: Int = 0,
   pub readonly open_ticks: Int = 0,
+  pub readonly run_up_left: Int = 0,
 }
   claim @stations == @staircase.stations
+  // There's a run-up only at open doors.
+  claim @run_up_left == 0 or (@run_up_left > 0 and @phase == :calling)
   claim every passenger in @passengers { has_true_exit(passenger, @stations) }
   // No line has two towers.
   claim every later, tower in @castle.towers {
@@ -45,6 +52,7 @@ pub fn Ride.new(staircase: Staircase) -> Ride {
   claim result.passengers.map(it => (it.party, it.boards_at)) == staircase.bookings()
   claim every passenger in result.passengers { passenger.exit is none }
   claim result.stop == 0 and result.phase == :flopping and result.open_ticks == 0
+  claim result.run_up_left == 0
 
   // It's the staircase that was chosen, with a tower for each of its lines.
   claim result.staircase == staircase
@@ -111,15 +119,41 @@ pub fn Ride.ticks_left(self) -> Int {
   }
 }
 
+pub fn Ride.is_in_run_up(self) -> Bool { @run_up_left > 0 }
+
+// Call this when a pause ends.
+pub fn Ride.carry_on(edit self) {
+  // Open doors get a whole run-up of three seconds, even if one had begun. Nothing else changes.
+  claim @run_up_left == if @phase == :calling { 3 * ticks_per_second } else { 0 }
+  claim identical(self, Ride { ..old self, run_up_left: @run_up_left })
+
+  if @phase == :calling { @run_up_left = run_up_ticks }
+}
+
 pub fn Ride.squeeze(edit self) {
-  // The castle gets one squeeze, however well it was timed, and nothing else changes.
-  claim is_squeezed_once(@castle, old @castle)
+  // The castle gets one squeeze, however well it was timed, and nothing else changes. In a run-up
+  // nothing changes at all.
+  claim if @run_up_left == 0 {
+    is_squeezed_once(@castle, old @castle)
+  } else {
+    identical(self, old self)
+  }
+
   claim identical(self, Ride { ..old self, castle: @castle })
 
-  @castle.squeeze()
+  if not @is_in_run_up() { @castle.squeeze() }
 }
 
 pub fn Ride.tick(edit self) {
+  spec is_call_running = old @phase == :calling and old @run_up_left == 0
+
+  // A tick of a run-up only counts it down, and time alone never starts one.
+  claim if old @run_up_left > 0 {
+    identical(self, Ride { ..old self, clock: @clock, run_up_left: @run_up_left })
+  }
+
+  claim @run_up_left == max(old @run_up_left - 1, 0)
+
   // Apart from the jolt of a landing, time alone never widens a swing.
   claim if old @phase == :flopping and @phase == :calling {
     has_just_landed(@castle)
@@ -128,7 +162,7 @@ pub fn Ride.tick(edit self) {
   }
 
   // At a station no tower is helped or held back, whether it's wanted there or not.
-  claim if old @phase == :calling { has_swung_freely(@castle, old @castle) }
+  claim if is_call_running { has_swung_freely(@castle, old @castle) }
 
   // Nobody appears, vanishes or changes their mind, and where a party got off is never rewritten.
   claim @passengers.size == old @passengers.size
@@ -167,18 +201,21 @@ pub fn Ride.tick(edit self) {
   }
 
   // The doors close when the timetable's seconds are up, or once nobody aboard wants this station.
-  claim if old @phase == :calling {
+  claim if is_call_running {
     is_time_up = old @phase_ticks + 1 >= @staircase.seconds * ticks_per_second
     @phase == if is_time_up or not has_somebody_to_set_down(self) { :leaving } else { :calling }
   }
 
   // A phase's ticks are counted from its start, and the route never changes.
   claim @clock == old @clock + 1
-  claim @phase_ticks == if @phase == old @phase { old @phase_ticks + 1 } else { 0 }
+  claim if old @run_up_left == 0 {
+    @phase_ticks == if @phase == old @phase { old @phase_ticks + 1 } else { 0 }
+  }
+
   claim @staircase == old @staircase and @stations == old @stations
 
-  // The ride's time runs just while the doors are open.
-  claim @open_ticks == old @open_ticks + if old @phase == :calling { 1 } else { 0 }
+  // The ride's time runs just while the doors are open, outside a run-up.
+  claim @open_ticks == old @open_ticks + if is_call_running { 1 } else { 0 }
 
   // No station is skipped, and the ride ends only past the last one.
   claim if @phase == old @phase {
@@ -194,6 +231,11 @@ pub fn Ride.tick(edit self) {
   }
 
   @clock += 1
+  if @is_in_run_up() {
+    @run_up_left -= 1
+    return
+  }
+
   @phase_ticks += 1
   if @phase == :calling { @open_ticks += 1 }
   if @phase == :calling { @swing_towers() } else { @castle.smother() }

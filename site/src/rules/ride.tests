@@ -74,3 +74,49 @@ test "squeezing on the stairs makes no difference at the station" (gaps: List<u8
   while ride.phase != :calling { ride.tick() }
   expect ride == at_first_station()
 }
+
+// Carries on, and squeezes on each of the first `ticks` ticks that follow.
+fn hammer_run_up(edit ride: Ride, ticks: Int) {
+  ride.carry_on()
+  for _ in 0..ticks {
+    expect ride.is_in_run_up()
+    ride.squeeze()
+    ride.tick()
+  }
+}
+
+// The clock is left out, since it goes on in a run-up.
+fn standing(ride: Ride) -> (Ride, List<Text>) {
+  (Ride { ..ride, clock: 0, passengers: [] }, flung(ride))
+}
+
+test "a call that's paused on every tick goes just as one that's never paused" {
+  gap = each(106, 88)
+  var plain = at_first_station(), paused = at_first_station()
+  while plain.phase == :calling and plain.phase_ticks < 700 {
+    hammer_run_up(edit paused, plain.phase_ticks % 7)
+    hammer_run_up(edit paused, 300)
+    if plain.phase_ticks % gap == 0 {
+      plain.squeeze()
+      paused.squeeze()
+    }
+
+    plain.tick()
+    paused.tick()
+    expect standing(paused) == standing(plain)
+  }
+
+  expect flung(paused).size == 3
+}
+
+test "there's a run-up from the tick on which the doors open to the last before they close" {
+  var ride = Ride(Classic.trifle.staircase()), with_run_up = List<Int>()
+  while ride.stop == 0 {
+    var carried_on = copy ride
+    carried_on.carry_on()
+    if carried_on != ride { with_run_up.push(ride.clock) }
+    ride.tick()
+  }
+
+  expect with_run_up == List.filled_by(3000, i => 240 + i)
+}
