@@ -19,7 +19,7 @@ pub fn draw_gauges(pen: Pen, frame: Frame) {
     draw_hoop(pen, frame.ride, tower)
   }
 
-  waking = frame.ride.castle.towers.filter(it => is_waking(frame.ride, it))
+  waking = frame.ride.shown_towers().filter(it => is_waking(frame.ride, it))
   for tower in waking {
     draw_reach(pen, frame.ride, tower)
     warning = lollipop(frame.ride, tower.line, frame.tilt(tower)) - at(0.0, 32.0)

@@ -28,7 +28,7 @@ pub fn draw_castle(pen: Pen, frame: Frame) {
 // The lollipops to tap by are bigger than the others, and go in front of everything.
 pub fn draw_wanted_lollipops(pen: Pen, frame: Frame) {
   on_castle(pen, frame, () => {
-    for tower in frame.ride.castle.towers {
+    for tower in frame.ride.shown_towers() {
       if is_called_for(frame.ride, tower) { draw_lollipop(pen, frame, tower, 15.0) }
     }
   })
@@ -54,7 +54,7 @@ fn is_called_for(ride: Ride, tower: Tower) -> Bool {
 
 // The towers to tap for are drawn last, so that no neighbor hides them.
 fn draw_towers(pen: Pen, frame: Frame) {
-  towers = frame.ride.castle.towers
+  towers = frame.ride.shown_towers()
   for tower in towers.filter(it => not is_called_for(frame.ride, it)) {
     draw_tower(pen, frame, tower)
     draw_lollipop(pen, frame, tower, 10.0)

@@ -17,7 +17,11 @@ pub fn Frame.seconds_since(self, tick: Int) -> F64 {
 
 pub fn Frame.seconds(self) -> F64 { @seconds_since(0) }
 
-pub fn Frame.phase_seconds(self) -> F64 { @seconds_since(@ride.clock - @ride.phase_ticks) }
+// This stands still in a run-up, between ticks too.
+pub fn Frame.phase_seconds(self) -> F64 {
+  spare = if @ride.is_in_run_up() { 0.0 } else { @spare }
+  (F64(@ride.phase_ticks) + spare) / F64(ticks_per_second)
+}
 
 pub fn Frame.tilt(self, tower: Tower) -> F64 {
   tower.sway.tilt() + tower.sway.rush() * tau * @spare / F64(tower.line.period)

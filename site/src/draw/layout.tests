@@ -38,6 +38,60 @@ test "left alone, every tower is drawn on a sine wave of its own period, between
   }
 }
 
+test "through a run-up and past its end, every tower is drawn on one unbroken sine wave" {
+  paused_at = each(0, 1, 137, 1000)
+  var ride = Ride(Classic.midnight.staircase())
+  while ride.phase != :calling or ride.phase_ticks < paused_at { ride.tick() }
+  ride.carry_on()
+  for tick in paused_at - 300..paused_at + 100 {
+    for tower in ride.shown_towers() {
+      for spare in [0.0, 0.5, 0.9] {
+        angle = tau * (F64(tick) + spare) / F64(tower.line.period)
+        expect Frame { ride, spare }.tilt(tower).is_near(0.25 * angle.sin(), 0.002)
+      }
+    }
+
+    ride.tick()
+  }
+}
+
+test "whatever taps came before, a run-up keeps each swing's width and ends with no skip" (
+  gaps: [u8; 6],
+) {
+  var ride = Ride(Classic.midnight.staircase())
+  while ride.phase != :calling { ride.tick() }
+  for gap in gaps {
+    for _ in 0..gap { ride.tick() }
+    ride.squeeze()
+  }
+
+  paused = copy ride.castle.towers
+  ride.carry_on()
+  while ride.is_in_run_up() {
+    heading_for = ride.shown_towers().map(tower => Frame { ride, spare: 1.0 }.tilt(tower))
+    ride.tick()
+    for i, tower in ride.shown_towers() {
+      expect tower.sway.swing().is_near(paused[i].sway.swing(), 0.0001)
+      expect Frame { ride }.tilt(tower).is_near(heading_for[i], 0.01)
+    }
+  }
+
+  expect ride.shown_towers() == paused
+}
+
+test "a castle that was paused in the splat of its landing doesn't shudder in the run-up" {
+  var ride = Ride(Classic.trifle.staircase())
+  while ride.phase != :calling or ride.phase_ticks < 3 { ride.tick() }
+  paused = Frame { ride }.castle_pose()
+  ride.carry_on()
+  for _ in 0..300 {
+    expect Frame { ride, spare: 0.9 }.castle_pose() == paused
+    ride.tick()
+  }
+
+  expect Frame { ride }.castle_pose() == paused and paused.stretch < -0.1
+}
+
 test "all through a ride each tower is drawn at its own lean, and meets its bell as it flings" {
   var ride = Ride(Classic.all[each(0..5)].staircase()), conductor = Conductor(), flings = 0
   while ride.phase != :ended {

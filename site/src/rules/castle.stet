@@ -16,6 +16,11 @@ pub fn Tower.after_tick(self) -> Tower {
   Tower { line: @line, sway: @sway.after_tick(springs[Int(@line)]) }
 }
 
+// The tower as it would have been this many ticks ago, had it kept to its present swing.
+pub fn Tower.wound_back(self, ticks: Int) -> Tower {
+  Tower { line: @line, sway: @sway.wound_back(F64(ticks) / F64(@line.period)) }
+}
+
 // The ticks since the last squeeze, for as long as that matters.
 type Plumpness = Int where 0 <= it <= recovery_ticks
 

@@ -30,7 +30,7 @@ pub fn judge_tap(ride: Ride) -> (Line, Verdict)? {
 pub fn wanted_towers(ride: Ride) -> List<Tower> {
   if ride.phase != :calling { return [] }
   wanted = ride.wanted()
-  ride.castle.towers.filter(tower => wanted.has(tower.line))
+  ride.shown_towers().filter(tower => wanted.has(tower.line))
 }
 
 // How long it'll be until the tower next passes upright toward the platform, if it's left alone.

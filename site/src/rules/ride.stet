@@ -121,6 +121,15 @@ pub fn Ride.ticks_left(self) -> Int {
 
 pub fn Ride.is_in_run_up(self) -> Bool { @run_up_left > 0 }
 
+// The towers as they're seen and heard. In a run-up the castle is kept as it was paused, and these
+// sway up to it, so that a pause can neither spend a swing nor bring a fling nearer.
+pub fn Ride.shown_towers(self) -> List<Tower> {
+  claim if @run_up_left == 0 { result == @castle.towers }
+
+  if not @is_in_run_up() { return @castle.towers }
+  @castle.towers.map(tower => tower.wound_back(@run_up_left))
+}
+
 // Call this when a pause ends.
 pub fn Ride.carry_on(edit self) {
   // Open doors get a whole run-up of three seconds, even if one had begun. Nothing else changes.

@@ -90,6 +90,16 @@ pub proof fn upright_is_best(nearer: Sway, farther: Sway, push: Int) {
   claim energy(nearer.pushed(push)) >= energy(farther.pushed(push))
 }
 
+// The same swing, this many sways earlier.
+pub fn Sway.wound_back(self, sways: F64) -> Sway {
+  (cos, sin) = ((tau * sways).cos(), (tau * sways).sin())
+  (lean, speed) = (F64(@lean), F64(@speed))
+  Sway {
+    lean: (cos * lean - sin * speed).to_int_clamped(),
+    speed: (cos * speed + sin * lean).to_int_clamped(),
+  }
+}
+
 // How far the tower leans, where 1 is at the bell.
 pub fn Sway.tilt(self) -> F64 { F64(@lean) / F64(bell_lean) }
 

@@ -24,7 +24,7 @@ pub fn hush() {
 }
 
 pub fn hum_along(ride: Ride) {
-  for tower in ride.castle.towers {
+  for tower in ride.shown_towers() {
     Speaker.hum(tower.line, if @is_muted { 0.0 } else { hum_level(tower) })
   }
 }
