@@ -70,7 +70,7 @@ test "a pause holds the countdown, and Space then squeezes and doesn't pause aga
   tab.click("Pause")
   wait(3s)
   tab.press("space")
-  wait(200ms)
+  wait(3s + 200ms)
   expect figures(tab)[0] == "29 s"
   expect verdict_shown(tab) == "Squeeze"
   tab.press("space")

@@ -45,6 +45,9 @@ pub live standing: Attempt? = match @ruling {
 pub var spare = 0.0
 var latest_ms: F64? = none
 
+// The moment up to which the latest run-up has run.
+var run_up_ms: F64? = none
+
 // How the latest tap went, for a moment after it.
 pub var verdict: Verdict? = none
 var verdict_tick = 0
@@ -74,6 +77,7 @@ pub fn pause() {
 }
 
 pub fn resume() {
+  @current.carry_on()
   @latest_ms = none
   @screen = :riding
   band.wake()
@@ -83,6 +87,9 @@ pub fn resume() {
 pub fn squeeze(time_ms: F64) {
   if @screen != :riding { return }
   catch_up(time_ms)
+
+  // A press from the end of a run-up may be heard only after the frame that ended it.
+  if @current.is_in_run_up() or time_ms < (@run_up_ms else time_ms) { return }
   @verdict = judge_tap(@current).map(((_, judged)) => judged)
   @verdict_tick = @current.clock
   band.play_tap(@current)
@@ -105,6 +112,7 @@ pub fn catch_up(now_ms: F64) {
   @spare += min(gap_ms, longest_gap_ms) / tick_ms
   while @spare >= 1.0 {
     @spare -= 1.0
+    if @current.is_in_run_up() { @run_up_ms = now_ms - @spare * tick_ms }
     tick()
   }
 
@@ -113,8 +121,11 @@ pub fn catch_up(now_ms: F64) {
 
 fn tick() {
   if @screen == :menu and @conductor.taps_now(@current) { @current.squeeze() }
+
+  // A run-up holds the call on a tick whose sounds have already been played.
+  is_held = @current.is_in_run_up()
   @current.tick()
-  if @screen == :riding { band.play_tick(@current) }
+  if @screen == :riding and not is_held { band.play_tick(@current) }
   if @current.clock - @verdict_tick > verdict_ticks { @verdict = none }
   if @current.phase == :ended {
     if @screen == :riding { finish() }

@@ -1,7 +1,7 @@
 // These put the page's frames out of step with its presses.
 import test_tabs { open_tab, wait }
 import ./frames { Frames }
-import ./playing { Twin, at_first_station, figures, press, verdict_shown }
+import ./playing { Twin, at_first_station, count_shown, figures, press, verdict_shown }
 
 type LaggingFrames { lag_ms: F64 = 0.0 }
 
@@ -68,15 +68,48 @@ test "a stall of five seconds costs the ride only 300 ms" {
   expect figures(twin.tab)[0] == "29 s"
 }
 
-test "a pause costs no time" {
+test "a pause and its run-up cost no time" {
   set_time_limit(3m)
   var twin = Twin(open_tab("/"), :trifle)
   twin.wait_until(0, 0)
   twin.tab.press("escape")
   wait(2s)
   twin.tab.press("escape")
-  wait(995ms)
+  wait(3s + 995ms)
   expect figures(twin.tab)[0] == "30 s"
   wait(10ms)
   expect figures(twin.tab)[0] == "29 s"
+}
+
+test "a press in a run-up's last moment does nothing, even if it's heard after the count has gone" {
+  set_time_limit(3m)
+  var twin = Twin(open_tab("/"), :trifle)
+
+  // The frames will be 200 ms ahead, and a tap that counts lands on the latest of them.
+  twin.wait_until(0, 106 - 20)
+  twin.pause()
+  twin.carry_on()
+  wait(2900ms)
+  Frames.lag_ms = -200.0
+  wait(95ms)
+  expect count_shown(twin.tab) == ""
+  twin.tab.press("space")
+  expect verdict_shown(twin.tab) == "Squeeze"
+  wait(10ms)
+  twin.tab.press("space")
+  expect verdict_shown(twin.tab) == "On the beat!"
+}
+
+test "a press just after a run-up counts, even if no frame has yet shown its end" {
+  set_time_limit(3m)
+  var twin = Twin(open_tab("/"), :trifle)
+  twin.wait_until(0, 106)
+  twin.pause()
+  twin.carry_on()
+  wait(2500ms)
+  Frames.lag_ms = 200.0
+  wait(505ms)
+  expect count_shown(twin.tab) == "1"
+  twin.tab.press("space")
+  expect verdict_shown(twin.tab) == "On the beat!" and count_shown(twin.tab) == ""
 }

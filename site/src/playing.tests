@@ -46,6 +46,9 @@ pub fn figures(tab: BrowserTab) -> List<Text> {
 // The player's time, and then the conductor's.
 pub fn times(tab: BrowserTab) -> List<Text> { tab.texts(css(".times:not(.standing *) dd")) }
 
+// This is empty unless a run-up's count is showing.
+pub fn count_shown(tab: BrowserTab) -> Text { tab.texts(role(:timer)).join("") }
+
 pub fn announced(tab: BrowserTab) -> Text { tab.texts(role(:status)).join("") }
 
 // Whether a pixel has this color, which is written as in CSS, give or take some rounding.
@@ -106,6 +109,16 @@ pub fn Twin.squeeze(edit self) {
   @let_page_catch_up()
   @tab.press("space")
   @ride.squeeze()
+}
+
+pub fn Twin.pause(edit self) {
+  @let_page_catch_up()
+  @tab.press("escape")
+}
+
+pub fn Twin.carry_on(edit self) {
+  @tab.click("Carry on")
+  @ride.carry_on()
 }
 
 pub fn Twin.wait_ticks(edit self, ticks: Int) {

@@ -144,6 +144,7 @@ test "the conductor's play gets the conductor's time, and doing so again with a 
       tab.press("escape")
       wait(1m)
       tab.press("escape")
+      wait(3s)
     }
   }
 

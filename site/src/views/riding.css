@@ -37,6 +37,23 @@ h1 { margin: 0; font-size: 1.45rem; font-weight: bold; line-height: 1.2; white-s
   user-select: none;
   -webkit-tap-highlight-color: transparent;
 }
+.stage, .count { grid-area: 1 / 1 }
+
+/* It sits at the foot of the stage, below every tower and beside the station's name. */
+.count {
+  display: grid;
+  place-content: center;
+  place-self: end center;
+  width: 1.4em;
+  height: 1.4em;
+  margin: 0 0 0.1em;
+  border: 0.07em solid var(--gold);
+  border-radius: 50%;
+  background: var(--ink);
+  color: var(--gold);
+  font: bold clamp(2.25rem, 10vmin, 6rem) / 1 var(--font-heading);
+  translate: 100%;
+}
 .announcement {
   display: grid;
   place-content: center;

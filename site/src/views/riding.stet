@@ -23,6 +23,7 @@ pub view Riding() {
     <Board/>
     <div class="playfield" on.pointerdown={press(event)}>
       <Picture class="stage" subject={:stage}/>
+      if game.screen == :riding and game.current.is_in_run_up() { <Count/> }
       <p class="announcement" role="status">{announcement(game.current)}</p>
       <div class="controls">
         <Picture class="beats" subject={:beats}/>
@@ -77,6 +78,12 @@ view Board() {
       </button>
     </div>
   </header>
+}
+
+view Count() {
+  <p class="count" role="timer" aria-live="assertive">
+    "{game.current.run_up_left.ceil_div(ticks_per_second)}"
+  </p>
 }
 
 view LineTag(line: Line) {
