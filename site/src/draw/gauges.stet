@@ -11,6 +11,7 @@ import ./layout { Frame, bell_hook, spine }
 import ./point { Point, at }
 
 const warning_red = "#ff5a5a"
+const widest_knock = 1.3
 
 pub fn draw_gauges(pen: Pen, frame: Frame) {
   wanted = wanted_towers(frame.ride)
@@ -52,12 +53,18 @@ fn draw_hoop(pen: Pen, ride: Ride, tower: Tower) {
   ring(pen, center, 21.0, 4.0 + 2.0 * glow, "white")
 }
 
+// The angle through which a bell has been swung aside. A run-up flings nobody, so there a bell
+// that its lollipop would strike is held out of the way.
+fn knock(frame: Frame, tower: Tower) -> F64 {
+  if frame.ride.is_in_run_up() and tower.sway.swing() >= 1.0 { return widest_knock }
+  (6.0 * (frame.tilt(tower) - 1.0)).clamp(0.0, widest_knock)
+}
+
 // A bell has its tower's color and letter. A warning bell is hollow, and hangs from a no-entry
 // sign.
 fn draw_bell(pen: Pen, frame: Frame, tower: Tower, is_warning: Bool = false) {
   color = tint(tower.line, lightness: 66.0)
-  knock = (6.0 * (frame.tilt(tower) - 1.0)).clamp(0.0, 1.3)
-  placed(pen, bell_hook(frame.ride, tower.line), -knock, 1.0, () => {
+  placed(pen, bell_hook(frame.ride, tower.line), -knock(frame, tower), 1.0, () => {
     disc(pen, at(0.0, -2.0), 3.5, color)
 
     // The clapper is off to one side, where it clears the next tower's hoop.

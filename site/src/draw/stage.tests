@@ -436,3 +436,36 @@ test "no part of Grape's bell touches Mint's hoop, even when that's lit" {
     expect not is_color(pixel, 0xffffff) and not is_color(pixel, badge_color(:grape))
   }
 }
+
+// Whether Blueberry's bell is hanging straight down, and whether it's swung right aside.
+fn blueberry_bell(twin: Twin) -> (Bool, Bool) {
+  is_bell_at = [at(-9.5, 22.5), at(24.0, -3.0)].map(spot => {
+    color = Stage(twin.tab).color_at(on_bell(twin.ride, :blueberry, spot.x, spot.y))
+    is_color(color, badge_color(:blueberry))
+  })
+
+  (is_bell_at[0], is_bell_at[1])
+}
+
+test "a wide swing's bell is held aside for a run-up, and rings on the first swing after it" {
+  set_time_limit(3m)
+  var twin = Twin(open_tab("/"), :trifle)
+  for beat in 1..=5 {
+    twin.wait_until(0, 106 * beat)
+    twin.squeeze()
+  }
+
+  twin.wait_until(0, 106 * 6)
+  expect figures(twin.tab)[1] == "6 of 41" and blueberry_bell(twin) == (true, false)
+  twin.pause()
+  twin.carry_on()
+  for _ in 0..10 {
+    twin.wait_ticks(29)
+    expect figures(twin.tab)[1] == "6 of 41" and blueberry_bell(twin) == (false, true)
+  }
+
+  twin.wait_ticks(10)
+  expect figures(twin.tab)[1] == "6 of 41" and blueberry_bell(twin) == (true, false)
+  twin.wait_ticks(30)
+  expect figures(twin.tab)[1] == "10 of 41"
+}
