@@ -1,8 +1,12 @@
 // These read the canvases back.
 import math { tau }
 import test_tabs { BoundingBox, BrowserTab, TestColor, css, open_tab, wait }
-import ../playing { Twin, announced, at_first_station, every_castle, figures, is_color }
+import ../playing {
+  Twin, announced, at_first_station, count_shown, every_castle, figures, is_color, is_in_window,
+  verdict_shown, window_sizes,
+}
 import ../reading { Reader, emblems, is_emblem, is_showing, terminus_colors, words_on }
+import ../rules/coach { wanted_towers }
 import ../rules/conductor { Conductor }
 import ../rules/lines { Line }
 import ../rules/ride { Ride, flop_ticks }
@@ -23,7 +27,8 @@ fn Stage.new(tab: BrowserTab) -> Stage { Stage { tab, box: tab.bounding_box(css(
 
 // A spot is `x` to the right of the castle's middle, and `y` above the landing.
 fn Stage.pixel(self, spot: Point) -> Point {
-  at(@box.width, @box.height) / 2.0 + at(spot.x - 98.0, 190.0 - spot.y) * @box.height / 630.0
+  scale = min(@box.width / 960.0, @box.height / 630.0)
+  at(@box.width, @box.height) / 2.0 + at(spot.x - 98.0, 190.0 - spot.y) * scale
 }
 
 fn Stage.color_at(self, spot: Point) -> TestColor {
@@ -468,4 +473,109 @@ test "a wide swing's bell is held aside for a run-up, and rings on the first swi
   expect figures(twin.tab)[1] == "6 of 41" and blueberry_bell(twin) == (true, false)
   twin.wait_ticks(30)
   expect figures(twin.tab)[1] == "10 of 41"
+}
+
+// Expects Blueberry's lollipop, hoop and next bead to be this many ticks past an idle beat.
+fn expect_blueberry_at(tab: BrowserTab, ticks: Int) {
+  (stage, angle) = (Stage(tab), tau * F64(ticks) / 106.0)
+
+  // On Trifle Steps, Blueberry is in the middle of the castle.
+  spot = lollipop_spot(:blueberry, 0.25 * angle.sin()) + at(94.0, 0.0)
+  expect is_badge(:blueberry, spot, 15.0, it => stage.color_at(it))
+  expect (near_hoop(tab, 0.0, 30.0).g > 70) == (ticks == 0)
+  bead = at(60.0 + 1.5 * F64(106 - ticks), 34.0)
+  expect is_badge(:blueberry, bead, 12.0, it => tab.color_at(css(".beats"), it.x, it.y))
+}
+
+// A run-up leads up to the tick that was paused, and Blueberry's beats are 106 apart from a
+// landing.
+test "Blueberry's beats come 1.06 s apart across a run-up's end, and tapping on them wins" {
+  set_time_limit(5m)
+  (paused_at, first_beat) = each((200, 100), (1000, 42))
+  var twin = Twin(open_tab("/"), :trifle)
+  tab = twin.tab
+  twin.wait_until(0, paused_at)
+  twin.pause()
+  wait(1s)
+  tab.press("escape")
+  wait(10ms * first_beat)
+  for _ in first_beat..300 by 106 {
+    expect count_shown(tab) != ""
+    for (ticks, gap) in [(0, 260ms), (26, 540ms), (80, 260ms)] {
+      expect_blueberry_at(tab, ticks)
+      wait(gap)
+    }
+  }
+
+  expect count_shown(tab) == ""
+  expect_blueberry_at(tab, 0)
+  for _ in 0..6 {
+    tab.press("space")
+    expect verdict_shown(tab) == "On the beat!"
+    wait(1060ms)
+  }
+
+  expect figures(tab) == ["–", "10 of 41", "0"] and tab.texts(css(".stop h1")) == ["Custard Cross"]
+}
+
+test "in a run-up at Candy Wharf, beads run for both Raspberry and Mint" {
+  set_time_limit(3m)
+  var twin = Twin.on_night(open_tab("/"), 42, 0)
+  twin.wait_until(0, 500)
+  twin.pause()
+  twin.carry_on()
+  for tick in 240..500 by 70 {
+    twin.wait_ticks(twin.ride.run_up_left - (500 - tick))
+    for lane, line in [Line.raspberry, Line.mint] {
+      bead = at(60.0 + 1.5 * F64(2 * line.period - tick % line.period), 17.0 + 34.0 * F64(lane))
+      expect is_badge(line, bead, 12.0, it => twin.tab.color_at(css(".beats"), it.x, it.y))
+    }
+  }
+}
+
+// Whether any pixel within a few of this spot is bright, as nothing in the sky up there is.
+fn Stage.is_lit_near(self, spot: Point) -> Bool {
+  List.filled_by(9, i => spot + at(F64(i % 3 - 1), F64(i / 3 - 1)) * 2.0).any(it => {
+    color = @color_at(it)
+    max(color.r, color.g) > 200
+  })
+}
+
+test "however far a tower swings, its lollipop and bell are well above its foot" {
+  ride = every_castle()[each(0..16)]
+  for line in ride.staircase.lines() {
+    expect on_bell(ride, line, 0.0, 31.0).y > 113.0 + 50.0
+    for tenths in -100..=100 {
+      expect off_castle(spine(ride, line, F64(tenths) / 10.0).lollipop()).y > 113.0 + 50.0
+    }
+  }
+}
+
+test "in any window, the count is in view below every tower, and moves nothing else" {
+  set_time_limit(5m)
+  (width, height) = window_sizes[each(0..window_sizes.size)]
+  tab = open_tab("/")
+
+  // On the smallest stage, a hoop is thinner than a pixel of a plain screen.
+  tab.resize(width, height, pixel_ratio: 2.0)
+  var twin = Twin.on_night(tab, 42, 0)
+  twin.wait_until(0, 500)
+  rest = css(".board, canvas, .announcement, .squeeze")
+  before = tab.bounding_boxes(rest)
+  twin.pause()
+  twin.carry_on()
+  twin.wait_ticks(150)
+  (stage, count) = (Stage(tab), tab.bounding_box(css(".count")))
+  expect count_shown(tab) == "2" and is_in_window(count, width, height)
+  expect tab.bounding_boxes(rest) == before
+  expect before.count(it => it.overlaps(count)) == 1
+
+  // The towers stand 113 above the landing, and their lollipops, hoops and bells are higher still.
+  expect count.y > stage.box.y + stage.pixel(at(0.0, 113.0)).y
+  for tower in wanted_towers(twin.ride) {
+    lollipop = off_castle(spine(twin.ride, tower.line, tower.sway.tilt()).lollipop())
+    hoop = off_castle(spine(twin.ride, tower.line, 0.0).lollipop())
+    bell = on_bell(twin.ride, tower.line, 0.0, 4.5)
+    expect [lollipop - at(0.0, 12.0), hoop + at(0.0, 21.0), bell].all(it => stage.is_lit_near(it))
+  }
 }

@@ -1,5 +1,8 @@
-import test_tabs { open_tab, wait }
-import ../playing { Twin, at_first_station, keep_tapping }
+import test_tabs { css, open_tab, wait }
+import ../playing {
+  Twin, at_first_station, count_shown, figures, keep_tapping, leave_map, press, sit_out_the_ride,
+  small_tab, times, verdict_shown,
+}
 import ./music { Voice }
 
 type SilentSpeaker {}
@@ -74,4 +77,82 @@ test "muting silences everything, isn't undone by Space, and is remembered" {
   tab.press("m")
   tab.press("space")
   expect Speaker.play.calls.size == notes + 1
+}
+
+// A hum follows its tower's swing, and an idle tower's is never louder than this.
+const idle_hum = 0.126
+
+test "presses on the beat in a run-up aren't judged or heard, and widen no swing then or later" {
+  set_time_limit(5m)
+  var twin = Twin(small_tab(), :trifle)
+  tab = twin.tab
+  tab.resize(568, 320)
+  twin.wait_until(0, 1000)
+  twin.pause()
+  wait(1m)
+  twin.carry_on()
+  notes = Speaker.play.calls.size
+  for (ticks, way) in [(42, "space"), (106, "stage"), (106, "finger")] {
+    twin.wait_ticks(ticks)
+    expect count_shown(tab) != "" and hum(:blueberry) > 0.12
+    press(tab, way)
+    expect verdict_shown(tab) == "Squeeze"
+  }
+
+  for _ in 0..20 {
+    twin.wait_ticks(15)
+    expect verdict_shown(tab) == "Squeeze"
+  }
+
+  expect Speaker.play.calls.size == notes
+  expect Speaker.hum.calls.all(it => it.args.level < idle_hum)
+  sit_out_the_ride(tab)
+  expect figures(tab) == ["0 of 41", "0", "41"] and times(tab)[0] == "120.00 s"
+}
+
+test "a run-up doesn't repeat the chime of the landing, or of the doors, on which it was paused" {
+  set_time_limit(3m)
+  var twin = Twin(small_tab(), :trifle)
+  for ticks in [0, 2600] {
+    twin.wait_until(0, ticks)
+    twin.pause()
+    twin.carry_on()
+    twin.wait_ticks(310)
+  }
+
+  expect pitches(:chime) == [19, 16, 27, 27, 27]
+}
+
+test "leaving night 42 at Candy Wharf gives a run-up whose hums can be muted, and costs no time" {
+  set_time_limit(15m)
+  var twin = Twin.on_night(small_tab(), 42, 0)
+  tab = twin.tab
+  twin.wait_until(0, 500)
+  tab.hide()
+  wait(1m)
+  tab.show()
+  twin.carry_on()
+
+  // The run-up starts 200 ticks after the landing, in the towers' sways.
+  for (ticks, line, is_on_beat) in [
+    (32, Line.mint, true),
+    (29, Line.mint, false),
+    (3, Line.raspberry, true),
+    (66, Line.raspberry, false),
+  ] {
+    twin.wait_ticks(ticks)
+    expect hum(line).is_near(if is_on_beat { 0.125 } else { 0.031 }, 0.002)
+  }
+
+  tab.press("m")
+  twin.wait_ticks(50)
+  expect count_shown(tab) == "2" and Line.all.all(line => hum(line) == 0.0)
+  sit_out_the_ride(tab)
+  expect times(tab)[0] == "96.00 s"
+  for _ in 1..3 {
+    leave_map(tab, "Next staircase")
+    sit_out_the_ride(tab)
+  }
+
+  expect tab.texts(css(".standing dd"))[..4] == ["0 of 219", "0", "219", "298.00 s"]
 }

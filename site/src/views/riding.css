@@ -37,13 +37,13 @@ h1 { margin: 0; font-size: 1.45rem; font-weight: bold; line-height: 1.2; white-s
   user-select: none;
   -webkit-tap-highlight-color: transparent;
 }
-.stage, .count { grid-area: 1 / 1 }
+.stage, .over-stage { grid-area: 1 / 1 }
+.over-stage { display: grid; place-items: end center; container-type: size; pointer-events: none }
 
-/* It sits at the foot of the stage, below every tower and beside the station's name. */
+/* It's beside the station's name, and keeps to the 37% of the stage that's below every tower. */
 .count {
   display: grid;
   place-content: center;
-  place-self: end center;
   width: 1.4em;
   height: 1.4em;
   margin: 0 0 0.1em;
@@ -51,7 +51,7 @@ h1 { margin: 0; font-size: 1.45rem; font-weight: bold; line-height: 1.2; white-s
   border-radius: 50%;
   background: var(--ink);
   color: var(--gold);
-  font: bold clamp(2.25rem, 10vmin, 6rem) / 1 var(--font-heading);
+  font: bold min(clamp(2.25rem, 10vmin, 6rem), 24cqh) / 1 var(--font-heading);
   translate: 100%;
 }
 .announcement {

@@ -81,9 +81,11 @@ view Board() {
 }
 
 view Count() {
-  <p class="count" role="timer" aria-live="assertive">
-    "{game.current.run_up_left.ceil_div(ticks_per_second)}"
-  </p>
+  <div class="over-stage">
+    <p class="count" role="timer" aria-live="assertive">
+      "{game.current.run_up_left.ceil_div(ticks_per_second)}"
+    </p>
+  </div>
 }
 
 view LineTag(line: Line) {
