@@ -251,6 +251,37 @@ pub fn Ride.tick(edit self) {
   if @is_phase_over() { @begin_next_phase() }
 }
 
+// On whichever ticks of a run-up the button is pressed, three seconds later the run-up is over, and
+// the player has the same wait, time, swings and riders as at the pause.
+pub proof fn run_up_costs_nothing(paused: Ride, presses: [Bool]) {
+  require paused.phase == :calling, presses.size == 3 * ticks_per_second
+
+  spec after = after_carrying_on(paused, presses)
+  claim after.run_up_left == 0 and is_as_paused(after, paused)
+}
+
+spec fn is_as_paused(ride: Ride, paused: Ride) -> Bool {
+  identical(ride, Ride { ..paused, clock: ride.clock, run_up_left: ride.run_up_left })
+}
+
+// `presses` says for each tick whether the button is pressed just before it.
+fn after_carrying_on(paused: Ride, presses: [Bool]) -> Ride {
+  require paused.phase == :calling, presses.size <= run_up_ticks
+
+  claim result.run_up_left == run_up_ticks - presses.size and is_as_paused(result, paused)
+
+  var ride = paused
+  ride.carry_on()
+  for tick, is_pressed in presses {
+    invariant ride.run_up_left == run_up_ticks - tick and is_as_paused(ride, paused)
+
+    if is_pressed { ride.squeeze() }
+    ride.tick()
+  }
+
+  ride
+}
+
 spec fn has_somebody_to_set_down(ride: Ride) -> Bool {
   station = ride.stations.get(ride.stop) else return false
   any passenger in ride.passengers {
@@ -296,6 +327,8 @@ fn Ride.is_phase_over(self) -> Bool {
 }
 
 fn Ride.begin_next_phase(edit self) {
+  proved require @run_up_left == 0
+
   @phase_ticks = 0
   @phase = match @phase {
     :flopping if @stop < @stations.size => :calling
