@@ -84,11 +84,12 @@ effect on it. The jelly has four quirks, which apply to every tower alike: a lan
 jolt, a swing that small doesn't fade, sways are smothered between stations, and a squeeze is weaker
 if it comes within a quarter of a second of the last.
 
-- **Proved, of a squeeze:** it gives every tower the same push, exactly once, and changes nothing but
-  the castle. A push widens a swing that's heading for the platform, most of all as it passes upright,
-  and narrows one that's rushing away.
+- **Proved, of a squeeze:** outside a run-up it gives every tower the same push, exactly once, and
+  changes nothing but the castle. A push widens a swing that's heading for the platform, most of all as
+  it passes upright, and narrows one that's rushing away.
 - **Proved, of time:** a landing starts every tower on the same small swing, and otherwise time alone
-  never widens one. At a station, only squeezes and its own spring move a tower, wanted or not.
+  never widens one. At a station, only squeezes and its own spring move a tower, wanted or not. In a
+  run-up the ride keeps each tower as it was paused, and the sway that's shown is worked out from that.
 - **Proved, of flings:** during a call at a station, each time that a tower reaches its bell it flings
   exactly one party, unless it's empty. That party had boarded, and was the one on the roof. Nothing
   else flings anybody. The towers that count as wanted are just those with somebody aboard for a line
@@ -105,6 +106,23 @@ if it comes within a quarter of a second of the last.
   roof, and is seen to leave. A test that only watches the hoop clears the first station.
 - **Tested, of the layout:** no lollipop swings off the stage. Two that cross can still overlap for a
   moment.
+
+### A run-up costs nothing
+
+- **Proved:** carrying on at open doors starts a run-up of three seconds, from the top each time, and
+  at any other time starts none. Whatever is pressed during it, it leaves the station's wait, the ride's
+  time, every swing and every rider as they were. A new ride has no run-up, and neither time nor a
+  squeeze starts one. Outside a run-up, the towers that the ride gives to be shown are its own.
+- **Where those proofs stop:** at the ride's numbers. That the page carries on when the dialog goes, and
+  all that's seen and heard in a run-up, are only tested.
+- **Tested, of the beat:** all five towers keep their tempo and width through a run-up, and don't skip
+  as it ends. Blueberry's lollipop, hoop and beads are read back across that end, as are a bell that's
+  held aside, and the beads and hums at an interchange. No chime is repeated.
+- **Tested, of presses:** no key, click or touch in the count is judged or heard, even one that's held
+  past its end or reaches the page just after. The first press after it counts.
+- **Tested, of the count:** each figure shows for a second, and any way of pausing restarts it. In
+  thirteen sizes of window it's in view, and lower than any lollipop, hoop or bell can be. A conductor's
+  night with a pause in it gets the same time as without.
 
 ### The stage shows whose bell is whose, and its words are true
 
@@ -185,7 +203,8 @@ tower, never twice within 150 ms. It also plays beside the menu.
 
 ### No record is lost or made worse
 
-- **Proved:** a ride's time grows by a tick for each tick at open doors, and at no other.
+- **Proved:** a ride's time grows by a tick for each tick at open doors outside a run-up, and at no
+  other.
 - **Proved:** noting a ride leaves the better of it and the record, and changes no other record. An
   untimed record stays until a ride is as good. There's news of a record just when the ride is better,
   so never for a tie. Only a night's third staircase can change a night's record, and only that night's.
