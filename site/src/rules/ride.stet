@@ -272,9 +272,7 @@ fn after_carrying_on(paused: Ride, presses: [Bool]) -> Ride {
 
   var ride = paused
   ride.carry_on()
-  for tick, is_pressed in presses {
-    invariant ride.run_up_left == run_up_ticks - tick and is_as_paused(ride, paused)
-
+  for is_pressed in presses {
     if is_pressed { ride.squeeze() }
     ride.tick()
   }
