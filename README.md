@@ -77,6 +77,9 @@ a night, no two nights have the same lines throughout, and every pair of lines m
 
 ## The rules that it keeps
 
+The proofs are about the game's numbers. That a press becomes one squeeze at the right moment, that the
+game keeps real time, and all that's drawn, heard or saved are only tested.
+
 ### The wobble is honest
 
 A tower is a damped spring, and a squeeze is a push. "On the beat!" only describes a tap, and has no
@@ -88,14 +91,13 @@ if it comes within a quarter of a second of the last.
   changes nothing but the castle. A push widens a swing that's heading for the platform, most of all as
   it passes upright, and narrows one that's rushing away.
 - **Proved, of time:** a landing starts every tower on the same small swing, and otherwise time alone
-  never widens one. At a station, only squeezes and its own spring move a tower, wanted or not. In a
-  run-up the ride keeps each tower as it was paused, and the sway that's shown is worked out from that.
+  never widens one. At a station, only squeezes and its own spring move a tower, wanted or not.
 - **Proved, of flings:** during a call at a station, each time that a tower reaches its bell it flings
   exactly one party, unless it's empty. That party had boarded, and was the one on the roof. Nothing
   else flings anybody. The towers that count as wanted are just those with somebody aboard for a line
   at this station.
-- **Where those proofs stop:** they're about the ride's numbers. That each spring has the right tempo,
-  that a press becomes one squeeze at the right moment, and what's drawn are only tested.
+- **Where those proofs stop:** that each tower has the right tempo, and that a small swing doesn't fade,
+  are only tested. A tap dead against a small swing can stop that tower until the next tap.
 - **Tested, of tempo:** each tower's own tempo wakes it and no other. Rushing sends the brass band to
   the airport, and hammering the button wakes nothing.
 - **Tested, of presses:** a key, a click or a touch gives one squeeze. A tap that falls between two
@@ -112,9 +114,9 @@ if it comes within a quarter of a second of the last.
 - **Proved:** carrying on at open doors starts a run-up of three seconds, from the top each time, and
   at any other time starts none. Whatever is pressed during it, it leaves the station's wait, the ride's
   time, every swing and every rider as they were. A new ride has no run-up, and neither time nor a
-  squeeze starts one. Outside a run-up, the towers that the ride gives to be shown are its own.
-- **Where those proofs stop:** at the ride's numbers. That the page carries on when the dialog goes, and
-  all that's seen and heard in a run-up, are only tested.
+  squeeze starts one.
+- **Where those proofs stop:** that the run-up begins as the dialog goes, and that the sway you see in
+  it leads up to where you paused, are only tested.
 - **Tested, of the beat:** all five towers keep their tempo and width through a run-up, and don't skip
   as it ends. Blueberry's lollipop, hoop and beads are read back across that end, as are a bell that's
   held aside, and the beads and hums at an interchange. No chime is repeated.
@@ -143,11 +145,13 @@ A stand-in player, the conductor, watches each station for a second and then tap
 tower, never twice within 150 ms. It also plays beside the menu.
 
 - **Proved:** the castle skips no station, and closes its doors just when the timetable's seconds are
-  up or nobody aboard wants that station. The conductor keeps to its wait and its 150 ms.
+  up or nobody aboard wants that station. The conductor never taps while it should be watching, nor
+  twice within 150 ms.
 - **Proved,** by having the build play all fifteen rides: the conductor gets everybody home on each
-  classic, whether its taps are on the beat, all 50 ms early or all 50 ms late.
-- **Where that proof stops:** it covers just those rides, with a wait of exactly one second at each
-  station. It shows that each classic can be won, and not that everyone who keeps the beat wins.
+  classic, whether it's told to tap on the beat, 50 ms early or 50 ms late.
+- **Where that proof stops:** it covers just those rides, in which the conductor watches each station
+  for one second. It shows that each classic can be won, and not that everyone who keeps the beat wins.
+  No proof or test checks that the conductor's taps are really as early or late as it's told.
 - **Tested, of the classics:** the conductor wins after any wait of up to 3 s, which is over two sways
   of the slowest tower, with all its taps out by the same amount, up to 50 ms. On the first four it
   wins after a sample of waits up to 5 s. It wins fifty rides with each tap up to 60 ms out, and its
@@ -165,8 +169,8 @@ tower, never twice within 150 ms. It also plays beside the menu.
   there, and by its own whenever that does. Wherever it ends up is in the map's list of places, just
   once. The list for each terminus, and for the Fridge, has just the parties that went there, once
   each. The totals count each rider once, and three stars are given just when everybody got home.
-- **Where those proofs stop:** at the lists and totals. Booking the parties and drawing the map are
-  only tested.
+- **Where those proofs stop:** which parties are booked, and what earns one or two stars, are only
+  tested.
 - **Tested:** the crowds, the table and the figures, for two rides with mishaps that were worked out
   by hand. One is on the first staircase. The other is on the last, and has riders at all five termini
   and in the Fridge. For that ride, and a perfect one on each of the middle three, every rider's shirt
@@ -191,10 +195,12 @@ tower, never twice within 150 ms. It also plays beside the menu.
   are alike, and all ten pairs of lines meet. A checksum of them all fails if any night ever changes.
 - **Proved:** a ride that counts is added to its night once, and one that doesn't changes nothing. A
   second or third staircase counts just if its night is as it was when that ride began. No ride
-  replaces an unfinished night, or rewrites a staircase that it has finished. A night's figures are the
-  sums of its staircases'. Giving up a night loses only the go at it that was named.
-- **Where those proofs stop:** at the logbook, as a value. That the page hands in the ride that was
-  played, asks before it gives up a night, and saves and shows it all is only tested.
+  replaces an unfinished night, or rewrites one of that night's finished staircases. A night's figures
+  are the sums of its staircases'. Giving up a night loses that unfinished night, and nothing else.
+- **Where those proofs stop:** a first staircase can count when it shouldn't. If you give up a night
+  while another tab is still on its first staircase, finishing that ride can bring the night back, in
+  place of the one that you chose. REVIEWS.md has the steps. That the ride which is counted is the one
+  you played, and that you're asked before a night is given up, are only tested.
 - **Tested:** whole nights in the real page, across a reload, on another day, in two tabs, and with no
   room to save. Three tabs that act in any order agree with a plain model. The menu, its question, the
   board and the closing screens fit thirteen sizes of window, though the side panels may scroll.
@@ -203,12 +209,13 @@ tower, never twice within 150 ms. It also plays beside the menu.
 
 ### No record is lost or made worse
 
-- **Proved:** a ride's time grows by a tick for each tick at open doors outside a run-up, and at no
-  other.
-- **Proved:** noting a ride leaves the better of it and the record, and changes no other record. An
-  untimed record stays until a ride is as good. There's news of a record just when the ride is better,
-  so never for a tie. Only a night's third staircase can change a night's record, and only that night's.
-  Working out stars can't fail, whatever number was saved.
+- **Proved:** a ride's time runs just while the doors are open, and never in a run-up.
+- **Proved:** a result becomes the record, and is announced, just when it's better than the old one, so
+  never for a tie. No other record changes. A record with no time stays until a ride gets at least as
+  many home. Only a night's third staircase can change a night's record, and only that night's. Working
+  out stars can't fail, whatever number was saved.
+- **Where those proofs stop:** that a result has your own riders home and time is only tested. If the
+  browser can't save, the page says so, and new records and nights last only until you leave or reload.
 - **Tested:** saving and loading records, the times that are shown, and the conductor's. Times and
   nights are saved under a key of their own, so a tab that still runs the untimed game can't drop them.
 
