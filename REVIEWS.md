@@ -53,3 +53,73 @@ offered "Carry on night 42", which the player had given up.
 3. **Should something check the conductor's "50 ms early or late"?** It works today: The Midnight Mould
    takes 52.72 s early, 44.96 s on the beat and 49.81 s late. But no claim or test would notice if the
    conductor always tapped on the beat, and the promise of enough time rests on it.
+
+## 8 January 2027, a second look, at 290a64b
+
+I looked where the review above didn't, in the built page in Chromium. Its bug is still open. These
+went well:
+
+- The sound, measured at the page's output through a perfect ride in real time. It never clips, and the
+  hums stop on a pause.
+- Touches in real time at 12 frames a second, double clicks and taps, and Enter held across screens.
+- Six browser languages, some with other calendars. The board at every station of the last two
+  classics, in sizes between the thirteen that are tested. Sorting the closing table.
+- Leaving a ride and coming Back, storage that fills and is freed within a night, and fifteen minutes
+  of the conductor's ride beside the menu.
+- Uneven hammering, on the game's own rules. With at most 0.4 s between taps, none of 300 rides flung
+  anybody.
+
+I didn't hear the sound, or try another browser or a real phone. Touch and high contrast were emulated.
+
+### Three bugs
+
+None of them loses saved data or miscounts a rider.
+
+**1. On a phone that can't save, the notice covers the Squeeze button and swallows its taps.**
+
+With the site's storage full, in a touch window of 360 by 740, finish Trifle Steps and choose "Next
+staircase". At the first station, touch the middle of the Squeeze button. Touching Mute during a ride
+brings on the same thing.
+
+*The right answer:* a squeeze. README.md says that a touch squeezes the castle, and that a game which
+can't save goes on.
+
+*What it did:* "Your changes couldn't be saved on this device." stayed over nearly all of the button.
+Touches there squeezed nothing while "Leaves in" ran down, until "Dismiss" was touched. Touching the
+stage still worked. At 568 by 320 the notice also covers most of the beat strip.
+
+**2. In a high-contrast theme, the closing map's names or the beat strip's hoop can't be seen.**
+
+Turn on forced colors, as a Windows contrast theme does, and ride Trifle Steps.
+
+*The right answer:* both can be seen. SPEC.md asks for a map that shows where each rider ended up, and
+the beads need their hoop to say when to tap.
+
+*What it did:* in the dark theme, the map's paper was black, and the names of the stations, the termini
+and the Fridge were dark purple on it, and all but unreadable. In the light theme, the strip's hoop was
+white on white. The table and the stage were still clear.
+
+**3. The castle still thumps after it's muted.**
+
+On Trifle Steps, press M 0.3 s after the castle sets off from Custard Cross.
+
+*The right answer:* silence. README.md says that M mutes, and that muting stops the sound.
+
+*What it did:* the game was muted, but two more thumps played at their full loudness, about 0.4 s and
+1.2 s after the press. They play after Esc too.
+
+### For the owner to decide
+
+1. **Should every failed save be reported?** With storage full, dismiss the notice after Trifle Steps,
+   and finish Sundae Stairs. The page says "New record set!", with no notice, though it can't save that
+   either. README.md says that if the browser can't save, the page says so.
+2. **Should Space still go on from the closing map after a click on the map?** It then does nothing,
+   though "Next staircase" or "Ride again" is still lit. On the menu it works wherever you've clicked.
+3. **Is larger text supported?** At 1024 by 768, with the browser's font size at 20, the lines' tags
+   overlap "Lantern Junction" on the board. At 24, the Pause button also runs off the window's edge. At
+   1280 by 800 both sizes fit.
+4. **Are these two ways to lose a save acceptable?** Both are rare, and neither gives a warning.
+   - Killing the browser 3 s after a night's staircase ended lost that staircase. After 12 s it was
+     kept. README.md doesn't name this gap.
+   - I forced two tabs to save in the same instant, one a night's staircase and the other a classic's
+     record. Both showed success, and one save was lost, three times in three. README.md names this one.
