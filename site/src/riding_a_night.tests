@@ -263,6 +263,71 @@ test "a ride doesn't replace a night that another tab has saved meanwhile" {
   expect tab.has_text(css(".unfinished"), "Carry on night 43")
 }
 
+const displaced = "This ride didn't count. Another tab has started a night in this one's place."
+
+// Leaving a tab pauses its ride.
+fn paused_on_night_42() -> BrowserTab {
+  var twin = Twin.on_night(small_tab(), 42, 0)
+  twin.wait_until(0, 0)
+  twin.tab.hide()
+  twin.tab
+}
+
+// Another tab finishes night 42's first staircase, gives that night up, and pauses on night 43.
+fn giving_up_42_for_43() -> BrowserTab {
+  var twin = Twin.on_night(small_tab(), 42, 0)
+  tab = twin.tab
+  twin.conduct()
+  leave_map(tab, "All staircases")
+  tab.type("Night number", "43")
+  tab.press("enter")
+  tab.click("Start night 43")
+  twin = Twin.joining(tab, staircases_of(43)[0])
+  twin.wait_until(0, 0)
+  tab.hide()
+  tab
+}
+
+// Ends a pause by this button, and expects the ride to come to nothing.
+fn expect_ride_not_to_count(tab: BrowserTab, button: Str) {
+  saved = tab.stored(:local, "logbook")
+  tab.show()
+  tab.click(button)
+  sit_out_the_ride(tab)
+  expect news(tab) == displaced and standing(tab) == []
+  expect tab.stored(:local, "logbook") == saved
+  leave_map(tab, "All staircases")
+}
+
+test "a night that was given up doesn't come back from a tab that was on its first staircase" {
+  set_time_limit(15m)
+  (first, other) = (paused_on_night_42(), giving_up_42_for_43())
+  expect_ride_not_to_count(first, each("Carry on", "Start again"))
+
+  first.hide()
+  other.show()
+  other.click("Carry on")
+  sit_out_the_ride(other)
+  expect standing(other)[0] == "Night 43: second staircase next" and news(other) == ""
+  leave_map(other, "All staircases")
+  first.show()
+  for tab in [first, other] { expect tab.has_text(css(".unfinished"), "Carry on night 43") }
+}
+
+test "it doesn't come back when no night has taken its place either, but can be started afresh" {
+  set_time_limit(15m)
+  (first, other) = (paused_on_night_42(), giving_up_42_for_43())
+  other.show()
+  other.click("All staircases")
+  other.hide()
+  expect_ride_not_to_count(first, "Carry on")
+  for tab in [first, other] { expect tab.count(css(".unfinished")) == 0 }
+
+  first.click(css(".offered"))
+  conduct(first, 42, 0)
+  expect standing(first)[0] == "Night 42: second staircase next" and news(first) == ""
+}
+
 test "in any window, a night's closing screens fit, and keep the map in view" {
   set_time_limit(10m)
   tab = small_tab()

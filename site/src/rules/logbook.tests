@@ -82,6 +82,16 @@ test "a yes to giving up one night doesn't cost another that has since taken its
   expect logbook.unfinished()?.night == 44
 }
 
+test "a first staircase doesn't count once two whole nights have been ridden since it began" {
+  var logbook = Logbook {}
+  stale = logbook.attempt_at(42)
+  for _ in 0..3 { _ = ride(edit logbook, 42, 1, 10) }
+  for _ in 0..3 { _ = ride(edit logbook, 43, 2, 20) }
+  expect logbook.hand_in(stale, finish(49, 3000)) == :displaced
+  expect logbook.nights.get(42) == timed(3, 30) and logbook.nights.get(43) == timed(6, 60)
+  expect logbook.unfinished() is none
+}
+
 // The rules in the ticket's terms, with no attempts or numbers. `since` has what has happened while
 // a tab's been riding: the night of each staircase that counted, and none for each that was given
 // up.
