@@ -92,10 +92,9 @@ test "a first staircase doesn't count once two whole nights have been ridden sin
   expect logbook.unfinished() is none
 }
 
-// The rules in the ticket's terms, with no attempts or numbers. `since` has what has happened while
-// a tab's been riding: the night of each staircase that counted, and none for each that was given
-// up.
-data ModelRide { night: Int, leg: Int, since: List<Int?> = [] }
+// The rules in the player's terms, with no attempts or numbers. A ride is overtaken once a
+// staircase has been saved, or a night given up, since it began.
+data ModelRide { night: Int, is_overtaken: Bool = false }
 
 type Model {
   rides: Map<Int, ModelRide> = Map(),
@@ -104,33 +103,25 @@ type Model {
   results: List<(Int, Int, Int)> = [],
 }
 
-fn Model.tell_tabs(edit self, event: Int?) {
-  for _, edit riding in @rides { riding.since.push(event) }
+fn Model.overtake_rides(edit self) {
+  for _, edit riding in @rides { riding.is_overtaken = true }
 }
 
 fn Model.start(edit self, tab: Int, night: Int) {
   if night != @night and not @finished.is_empty() {
     @finished = []
-    @tell_tabs(none)
+    @overtake_rides()
   }
 
-  @rides[tab] = ModelRide { night, leg: @finished.size }
+  @rides[tab] = ModelRide { night }
 }
 
 fn Model.finish(edit self, tab: Int, home: Int, ticks: Int) -> Bool {
   riding = @rides.swap_remove(tab) else panic("the tab isn't riding")
-  was_ridden_meanwhile =
-    riding.since.reversed().first() is some(some(night)) and night == riding.night
-  does_count = if riding.leg > 0 {
-    riding.since.is_empty()
-  } else {
-    @finished.is_empty() and not was_ridden_meanwhile
-  }
-
-  if not does_count { return false }
+  if riding.is_overtaken { return false }
   @night = riding.night
   @finished.push((home, ticks))
-  @tell_tabs(riding.night)
+  @overtake_rides()
   if @finished.size == 3 {
     @results.push((@night, @finished.sum(it => it.0), @finished.sum(it => it.1)))
     @finished = []
