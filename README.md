@@ -70,6 +70,8 @@ a night, no two nights have the same lines throughout, and every pair of lines m
 - If two tabs finish the same staircase, the first stands, and the other says that its ride didn't
   count. Nor does a ride count if another tab has meanwhile put a night in its night's place. If another
   tab has ended the night, "Next staircase" leads to the menu.
+- A first staircase counts only if no other tab has saved a staircase of any night since it was
+  started, even of a night that was then given up. "Start again" doesn't make that a new start.
 - On the menu, the one button carries on an unfinished night, or else starts a night that you chose, or
   else the first classic staircase that isn't perfect, or else tonight. It works from the number field
   too, where Enter starts the night that's typed. While that isn't a night, neither key starts anything
@@ -197,10 +199,12 @@ tower, never twice within 150 ms. It also plays beside the menu.
   second or third staircase counts just if its night is as it was when that ride began. No ride
   replaces an unfinished night, or rewrites one of that night's finished staircases. A night's figures
   are the sums of its staircases'. Giving up a night loses that unfinished night, and nothing else.
-- **Where those proofs stop:** a first staircase can count when it shouldn't. If you give up a night
-  while another tab is still on its first staircase, finishing that ride can bring the night back, in
-  place of the one that you chose. REVIEWS.md has the steps. That the ride which is counted is the one
-  you played, and that you're asked before a night is given up, are only tested.
+- **Proved,** whatever other tabs do to what's saved during a ride: it counts just if no staircase of
+  any night has been saved, and no night given up, since it began. So a ride that began before you gave
+  up its night never brings that night back.
+- **Where those proofs stop:** they're about saves that the game wrote. That the ride which is counted
+  is the one you played, that "Start again" keeps its start, and that you're asked before a night is
+  given up, are only tested.
 - **Tested:** whole nights in the real page, across a reload, on another day, in two tabs, and with no
   room to save. Three tabs that act in any order agree with a plain model. The menu, its question, the
   board and the closing screens fit thirteen sizes of window, though the side panels may scroll.

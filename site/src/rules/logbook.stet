@@ -7,6 +7,7 @@ import ./records { News, Record, Records, better_of, is_as_good, news_of }
 import ./staircases { Classic }
 
 // `latest` stays once it's finished, so that a tab that was too late can show how it went.
+// `attempts` counts the first staircases that have been saved, even of nights that were given up.
 pub data Logbook {
   classics: Map<Text, Record> = Map(),
   nights: Map<Int, Record> = Map(),
@@ -81,10 +82,11 @@ pub fn Logbook.hand_in(edit self, attempt: Attempt, finish: Finish) -> Ruling {
   require not attempt.is_finished()
 
   // A later staircase counts just if its night is as it left it. A first one counts unless a night
-  // is unfinished, or the latest is this same night, begun since this ride was.
+  // is unfinished, or any has been begun since this ride was.
   claim (result is :counted(_, _))
     == if attempt.finishes.is_empty() {
       (old self).unfinished() is none
+        and old @attempts < attempt.number
         and not (old @latest is some(kept)
           and kept.night == attempt.night
           and kept.number >= attempt.number)
@@ -132,7 +134,7 @@ pub fn Logbook.hand_in(edit self, attempt: Attempt, finish: Finish) -> Ruling {
       return :too_late(kept)
     }
 
-    if @unfinished() is not none { return :displaced }
+    if @attempts >= attempt.number or @unfinished() is not none { return :displaced }
     @attempts += 1
     now.number = @attempts
   } else {
