@@ -1,5 +1,7 @@
 import test_tabs { css, open_tab, role, wait }
-import ./playing { announced, at_first_station, figures, keep_tapping, press, verdict_shown }
+import ./playing {
+  Twin, announced, at_first_station, figures, keep_tapping, press, small_tab, verdict_shown,
+}
 
 with test_tabs
 
@@ -27,6 +29,27 @@ test "rushing sends the brass band to the airport" {
   wait(400ms)
   expect announced(tab) == "Oh no! You sent the brass band to the Airport."
   expect figures(tab) == ["27 s", "0 of 41", "6"]
+}
+
+test "a tap that stops Blueberry dead is followed by a request for one more, which starts it" {
+  set_time_limit(3m)
+  usual = "Tap as the Blueberry lollipop swings through its hoop toward the bell."
+  var twin = Twin(small_tab(), :trifle)
+  twin.wait_until(0, 53)
+  twin.squeeze()
+  twin.wait_until(0, 120)
+  expect announced(twin.tab) == usual
+  for ticks in [200, 500, 553] {
+    twin.wait_until(0, ticks)
+    expect announced(twin.tab) == "The Blueberry tower is nearly still. Tap once to start it again."
+  }
+
+  twin.squeeze()
+  for ticks in [553, 800] {
+    twin.wait_until(0, ticks)
+    expect announced(twin.tab) == usual
+    expect twin.ride.castle.towers[1].sway.swing().is_near(0.25, 0.01)
+  }
 }
 
 test "the doors close when the countdown runs out" {

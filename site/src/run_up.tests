@@ -2,7 +2,7 @@
 // and sounds.
 import test_tabs { BrowserTab, css, role, wait }
 import ./playing {
-  Twin, count_shown, figures, press, sit_out_the_ride, small_tab, times, verdict_shown,
+  Twin, announced, count_shown, figures, press, sit_out_the_ride, small_tab, times, verdict_shown,
 }
 
 with test_tabs
@@ -47,6 +47,25 @@ test "carrying on counts 3, 2, 1, and takes nothing from the wait nor adds to th
   twin.wait_ticks(1)
   expect figures(twin.tab)[0] == "19 s"
   expect_idle_ending(twin.tab)
+}
+
+test "the line says to get ready through the count, and then names the stopped tower again" {
+  set_time_limit(3m)
+  nearly_still = "The Grape tower is nearly still. Tap once to start it again."
+  var twin = Twin(small_tab(), :midnight)
+  twin.wait_until(0, 36)
+  twin.squeeze()
+  twin.wait_until(0, 200)
+  expect announced(twin.tab) == nearly_still
+  twin.pause()
+  twin.carry_on()
+  for ticks in [0, 150, 149] {
+    twin.wait_ticks(ticks)
+    expect announced(twin.tab) == "Get ready…"
+  }
+
+  twin.wait_ticks(1)
+  expect announced(twin.tab) == nearly_still
 }
 
 test "the one button works again as soon as the count ends, whichever way it's pressed" {

@@ -1,3 +1,4 @@
+import ./conductor { Conductor }
 import ./staircases { Classic }
 
 fn after_landing(ticks: Int, classic: Classic = :trifle) -> Ride {
@@ -55,6 +56,48 @@ test "there's a warning before a neighbor flings anybody" {
   }
 
   expect heard[heard.size - 100..].all(it => it == "Careful, you're waking the Lemon tower!")
+}
+
+const blueberry_is_still = "The Blueberry tower is nearly still. Tap once to start it again."
+
+test "a tap that leaves 0.18 of a landing's swing is remarked on after a second, but not 0.47" {
+  (tapped_at, share_left, is_remarked_on) = each((50, 0.18, true), (45, 0.47, false))
+  usual = "Tap as the Blueberry lollipop swings through its hoop toward the bell."
+  var ride = after_landing(tapped_at)
+  ride.squeeze()
+  expect (4.0 * ride.castle.towers[1].sway.swing()).is_near(share_left, 0.005)
+  for _ in 0..100 {
+    expect announcement(ride) == usual
+    ride.tick()
+  }
+
+  expect announcement(ride) == if is_remarked_on { blueberry_is_still } else { usual }
+}
+
+test "a tap 9 s after the landing at Lantern Junction stops both towers, and the taller is named" {
+  var ride = after_landing(900, classic: :midnight)
+  ride.squeeze()
+  for _ in 0..100 { ride.tick() }
+  expect wanted_towers(ride).map(it => it.sway.swing() < 0.02) == [true, true]
+  expect announcement(ride) == blueberry_is_still
+}
+
+test "the conductor never leaves a tower nearly still, and his times stand" {
+  (classic, ticks) = each(
+    (Classic.trifle, 2731),
+    (Classic.sundae, 3724),
+    (Classic.parfait, 3634),
+    (Classic.bombe, 4524),
+    (Classic.midnight, 4496),
+  )
+  var ride = Ride(classic.staircase()), conductor = Conductor()
+  while ride.phase != :ended {
+    if conductor.taps_now(ride) { ride.squeeze() }
+    ride.tick()
+    expect not announcement(ride).contains("nearly still")
+  }
+
+  expect ride.open_ticks == ticks
 }
 
 test "a station whose riders have all gone astray doesn't ask for taps" {
