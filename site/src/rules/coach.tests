@@ -1,4 +1,6 @@
+import random
 import ./conductor { Conductor }
+import ./nights { staircases_of }
 import ./staircases { Classic }
 
 fn after_landing(ticks: Int, classic: Classic = :trifle) -> Ride {
@@ -129,5 +131,60 @@ test "taps are asked for only at open doors, and for just the towers that want t
     }
 
     ride.tick()
+  }
+}
+
+// How far the tower is seen to lean in its next sway, where 1 is how far a landing makes it lean.
+fn width_seen(tower: Tower) -> F64 {
+  var later = copy tower, widest = 0.0
+  for _ in 0..tower.line.period {
+    later = later.after_tick()
+    widest = max(widest, 4.0 * later.sway.tilt().abs())
+  }
+
+  widest
+}
+
+// Expects the line to ask for nothing that the player can't do. `quiet_ticks` have passed since the
+// last squeeze.
+fn expect_sound_advice(ride: Ride, quiet_ticks: Int) {
+  words = announcement(ride)
+  is_about_taps = words.contains("Tap") or words == "Get ready…"
+  has_news = ride.passengers.any(it => it.exit is some(exit) and ride.clock - exit.tick <= 250)
+  has_warning = ride.castle.towers.any(it => is_waking(ride, it))
+  towers = wanted_towers(ride).sorted_by(it => -it.line.period)
+  expect is_about_taps == not (has_news or has_warning or towers.is_empty())
+  if not is_about_taps { return }
+  expect (words == "Get ready…") == ride.is_in_run_up()
+  if ride.is_in_run_up() { return }
+
+  // Ticks can miss the very end of a sway, so what's seen may be a little narrow.
+  named = towers.find_where(it => words.starts_with("The {it.line.flavor} tower is nearly still."))
+  if quiet_ticks >= 100 {
+    for tower in towers[..named else towers.size] { expect width_seen(tower) > 0.249 }
+  }
+
+  index = named else return
+  expect quiet_ticks >= 100 and width_seen(towers[index]) < 0.25
+  var tapped = copy ride
+  tapped.squeeze()
+  expect wanted_towers(tapped).any(it => it.line == towers[index].line and width_seen(it) > 0.7)
+}
+
+// The player waits, pauses and taps at random, and often taps just as a wanted tower swings back.
+test "whatever the player does, the line's advice can be followed" (seed: Int) {
+  var rng = random.new(seed), quiet_ticks = 0
+  var ride = Ride(staircases_of(1 + rng.below(9999))[rng.below(3)])
+  while ride.stop < 2 {
+    is_against = wanted_towers(ride).any(it => it.sway.timing() < -0.97)
+    if rng.chance(0.001) { ride.carry_on() }
+    if rng.chance(if is_against { 0.1 } else { 0.003 }) {
+      ride.squeeze()
+      if not ride.is_in_run_up() { quiet_ticks = 0 }
+    }
+
+    if 99 <= quiet_ticks <= 100 or rng.chance(0.05) { expect_sound_advice(ride, quiet_ticks) }
+    ride.tick()
+    quiet_ticks += 1
   }
 }
