@@ -25,6 +25,11 @@ hollow and hangs from a no-entry sign. If that rings, its riders take whatever l
 Anyone who never gets off spends the night in the Fridge. There are five classic staircases, and from
 the third on there are interchanges, where two towers want tapping at once.
 
+A tap against a small swing can stop a tower. When a wanted tower's swing is under a quarter of what a
+landing gives it, and a second has passed with no squeeze, the line under the stage says that it's
+nearly still, and asks for one tap. If both wanted towers are, it names the taller. News of a fling and
+"Careful…" come first.
+
 ### The run-up after a pause
 
 If the doors were open when the ride paused, whether you paused it or left the window, carrying on
@@ -33,6 +38,8 @@ and the hums swell, so that you can find the beat, which goes straight on when t
 
 - "Leaves in" and the ride's time stand still. The one button does nothing, and no press is kept for
   later. You can still mute, or pause again, and then the next run-up is a whole one.
+- The line under the stage says "Get ready…" in place of any request for a tap. The count is time with
+  no squeeze, so a tower that's nearly still is named as soon as it ends.
 - The run-up leads up to the moment at which you paused. Each tower starts three seconds back in its
   sway, keeps its width, and is just where you left it when the count ends. So a pause neither costs
   you a swing nor wins you one.
@@ -225,8 +232,11 @@ tower, never twice within 150 ms. It also plays beside the menu.
 
 ### Also
 
-- **Tested:** taps are asked for only at open doors, and for just the towers that want them. The board
-  fits thirteen sizes of window, from 320 pixels wide. A key that's held down counts once.
+- **Tested:** taps are asked for only at open doors, outside a run-up, and for just the towers that want
+  them. Under random taps and pauses, a tower is called nearly still just when it's seen to be, and one
+  tap then starts it. The conductor's taps never bring up that line on a classic.
+- **Tested:** the board fits thirteen sizes of window, from 320 pixels wide. A key that's held down
+  counts once.
 - **Tested:** which notes are asked for at the first station, that every tower's hum swells on its
   beat, and that muting stops the sound. Nobody has listened to the sound itself.
 - **How tests read painted words:** the page reports each word that it gives a canvas, and where. The

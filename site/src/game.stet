@@ -50,7 +50,10 @@ var run_up_ms: F64? = none
 
 // How the latest tap went, for a moment after it.
 pub var verdict: Verdict? = none
-var verdict_tick = 0
+var squeezed_at = 0
+
+// The ticks since that tap. These go on through a run-up.
+pub live quiet_ticks = @current.clock - @squeezed_at
 
 pub fn start(chosen: Service) {
   @service = chosen
@@ -61,6 +64,7 @@ pub fn start(chosen: Service) {
 
   @spare = 0.0
   @verdict = none
+  @squeezed_at = 0
   resume()
 }
 
@@ -91,7 +95,7 @@ pub fn squeeze(time_ms: F64) {
   // A press from the end of a run-up may be heard only after the frame that ended it.
   if @current.is_in_run_up() or time_ms < (@run_up_ms else time_ms) { return }
   @verdict = judge_tap(@current).map(((_, judged)) => judged)
-  @verdict_tick = @current.clock
+  @squeezed_at = @current.clock
   band.play_tap(@current)
   @current.squeeze()
 }
@@ -126,7 +130,7 @@ fn tick() {
   is_held = @current.is_in_run_up()
   @current.tick()
   if @screen == :riding and not is_held { band.play_tick(@current) }
-  if @current.clock - @verdict_tick > verdict_ticks { @verdict = none }
+  if @current.clock - @squeezed_at > verdict_ticks { @verdict = none }
   if @current.phase == :ended {
     if @screen == :riding { finish() }
     if @screen == :menu { show_menu() }

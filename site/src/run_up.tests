@@ -68,6 +68,19 @@ test "the line says to get ready through the count, and then names the stopped t
   expect announced(twin.tab) == nearly_still
 }
 
+test "a run-up's count is a second with no squeeze, whatever is pressed in it" {
+  set_time_limit(3m)
+  var twin = Twin(small_tab(), :trifle)
+  twin.wait_until(0, 53)
+  twin.squeeze()
+  twin.pause()
+  twin.carry_on()
+  twin.wait_ticks(290)
+  twin.squeeze()
+  twin.wait_ticks(10)
+  expect announced(twin.tab) == "The Blueberry tower is nearly still. Tap once to start it again."
+}
+
 test "the one button works again as soon as the count ends, whichever way it's pressed" {
   set_time_limit(3m)
   way = each("space", "enter", "stage", "finger")

@@ -4,6 +4,7 @@ import ./castle { Tower }
 import ./lines { Line }
 import ./ride { Ride }
 import ./staircases { depot }
+import ./sway { ticks_per_second }
 
 // A tap is on the beat if it does at least this share of the good that it could.
 const good_timing = 0.8
@@ -47,7 +48,8 @@ pub fn is_waking(ride: Ride, tower: Tower) -> Bool {
     and not ride.riding(tower.line).is_empty()
 }
 
-pub fn announcement(ride: Ride) -> Text {
+// `quiet_ticks` have passed since the last squeeze.
+pub fn announcement(ride: Ride, quiet_ticks: Int) -> Text {
   station = ride.station() else return "End of the line! The castle is off to the {depot}."
   if ride.phase == :flopping {
     return "Next stop {station.name}. Change for {flavors(station.lines)}."
@@ -63,8 +65,16 @@ pub fn announcement(ride: Ride) -> Text {
     return "Careful, you're waking the {tower.line.flavor} tower!"
   }
 
+  if ride.wanted().is_empty() { return "Nobody aboard wants {station.name}. On we go!" }
+  if ride.is_in_run_up() { return "Get ready…" }
+
+  // The towers go from the tallest down.
+  stopped = wanted_towers(ride).first_where(it => it.sway.is_nearly_still())
+  if stopped is some(tower) and quiet_ticks >= ticks_per_second {
+    return "The {tower.line.flavor} tower is nearly still. Tap once to start it again."
+  }
+
   match ride.wanted() {
-    [] => "Nobody aboard wants {station.name}. On we go!"
     [line] => "Tap as the {line.flavor} lollipop swings through its hoop toward the bell."
     else => "Two rhythms at once! Tap for both {flavors(station.lines)}."
   }

@@ -43,9 +43,9 @@ test "the next beat comes when it was forecast, whatever taps came before" (gaps
 }
 
 test "an interchange asks for both of its rhythms" {
-  expect announcement(Ride(Classic.midnight.staircase()))
+  expect announcement(Ride(Classic.midnight.staircase()), 0)
     == "Next stop Lantern Junction. Change for Blueberry and Grape."
-  expect announcement(after_landing(1, classic: :midnight))
+  expect announcement(after_landing(1, classic: :midnight), 0)
     == "Two rhythms at once! Tap for both Blueberry and Grape."
 }
 
@@ -53,7 +53,7 @@ test "there's a warning before a neighbor flings anybody" {
   var ride = after_landing(0), heard = List<Text>()
   while ride.passengers.all(it => it.exit is none) {
     if ride.phase_ticks % 88 == 0 { ride.squeeze() }
-    heard.push(announcement(ride))
+    heard.push(announcement(ride, 0))
     ride.tick()
   }
 
@@ -68,12 +68,12 @@ test "a tap that leaves 0.18 of a landing's swing is remarked on after a second,
   var ride = after_landing(tapped_at)
   ride.squeeze()
   expect (4.0 * ride.castle.towers[1].sway.swing()).is_near(share_left, 0.005)
-  for _ in 0..100 {
-    expect announcement(ride) == usual
+  for quiet_ticks in 0..100 {
+    expect announcement(ride, quiet_ticks) == usual
     ride.tick()
   }
 
-  expect announcement(ride) == if is_remarked_on { blueberry_is_still } else { usual }
+  expect announcement(ride, 100) == if is_remarked_on { blueberry_is_still } else { usual }
 }
 
 test "a tap 9 s after the landing at Lantern Junction stops both towers, and the taller is named" {
@@ -81,7 +81,7 @@ test "a tap 9 s after the landing at Lantern Junction stops both towers, and the
   ride.squeeze()
   for _ in 0..100 { ride.tick() }
   expect wanted_towers(ride).map(it => it.sway.swing() < 0.02) == [true, true]
-  expect announcement(ride) == blueberry_is_still
+  expect announcement(ride, 100) == blueberry_is_still
 }
 
 test "the conductor never leaves a tower nearly still, and his times stand" {
@@ -92,11 +92,15 @@ test "the conductor never leaves a tower nearly still, and his times stand" {
     (Classic.bombe, 4524),
     (Classic.midnight, 4496),
   )
-  var ride = Ride(classic.staircase()), conductor = Conductor()
+  var ride = Ride(classic.staircase()), conductor = Conductor(), squeezed_at = 0
   while ride.phase != :ended {
-    if conductor.taps_now(ride) { ride.squeeze() }
+    if conductor.taps_now(ride) {
+      ride.squeeze()
+      squeezed_at = ride.clock
+    }
+
     ride.tick()
-    expect not announcement(ride).contains("nearly still")
+    expect not announcement(ride, ride.clock - squeezed_at).contains("nearly still")
   }
 
   expect ride.open_ticks == ticks
@@ -110,7 +114,7 @@ test "a station whose riders have all gone astray doesn't ask for taps" {
   }
 
   while ride.phase != :leaving { ride.tick() }
-  expect announcement(ride) == "Nobody aboard wants Wibbledon. On we go!"
+  expect announcement(ride, 0) == "Nobody aboard wants Wibbledon. On we go!"
 }
 
 // At each stop the player keeps one line's tempo for a while, whether or not it's wanted there.
@@ -122,8 +126,8 @@ test "taps are asked for only at open doors, and for just the towers that want t
     (tempo, taps) = tempos[ride.stop]
     (beat, offset) = (ride.phase_ticks / tempo.period, ride.phase_ticks % tempo.period)
     if offset == 0 and beat < taps % 16 { ride.squeeze() }
-    if ride.phase_ticks % 50 == 0 and announcement(ride).contains("Tap") {
-      words = announcement(ride)
+    if ride.phase_ticks % 50 == 0 and announcement(ride, 0).contains("Tap") {
+      words = announcement(ride, 0)
       waiting = ride.stations[ride.stop].lines.filter(line => not ride.riding(line).is_empty())
       expect ride.phase == :calling
       expect Line.all.filter(line => words.contains(line.flavor)) == waiting
@@ -148,8 +152,8 @@ fn width_seen(tower: Tower) -> F64 {
 // Expects the line to ask for nothing that the player can't do. `quiet_ticks` have passed since the
 // last squeeze.
 fn expect_sound_advice(ride: Ride, quiet_ticks: Int) {
-  words = announcement(ride)
-  is_about_taps = words.contains("Tap") or words == "Get ready…"
+  words = announcement(ride, quiet_ticks)
+  is_about_taps = words.contains("Tap ") or words == "Get ready…"
   has_news = ride.passengers.any(it => it.exit is some(exit) and ride.clock - exit.tick <= 250)
   has_warning = ride.castle.towers.any(it => is_waking(ride, it))
   towers = wanted_towers(ride).sorted_by(it => -it.line.period)
@@ -166,9 +170,12 @@ fn expect_sound_advice(ride: Ride, quiet_ticks: Int) {
 
   index = named else return
   expect quiet_ticks >= 100 and width_seen(towers[index]) < 0.25
-  var tapped = copy ride
-  tapped.squeeze()
-  expect wanted_towers(tapped).any(it => it.line == towers[index].line and width_seen(it) > 0.7)
+
+  // The player takes a quarter of a second to read it, and taps.
+  var castle = copy ride.castle
+  for _ in 0..25 { castle.tick() }
+  castle.squeeze()
+  expect castle.towers.any(it => it.line == towers[index].line and width_seen(it) > 0.7)
 }
 
 // The player waits, pauses and taps at random, and often taps just as a wanted tower swings back.

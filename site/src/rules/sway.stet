@@ -109,6 +109,11 @@ pub fn Sway.rush(self) -> F64 { F64(@speed) / F64(bell_lean) }
 // How wide it's swinging, where 1 just reaches the bell.
 pub fn Sway.swing(self) -> F64 { @tilt().hypot(@rush()) }
 
+// Whether it's swinging under a quarter as wide as a landing makes it.
+pub fn Sway.is_nearly_still(self) -> Bool {
+  16 * (@lean * @lean + @speed * @speed) < idle_swing * idle_swing
+}
+
 // How well a push would match the sway just now, from 1 on the beat to -1 dead against it.
 pub fn Sway.timing(self) -> F64 {
   if @swing() == 0.0 { 1.0 } else { @rush() / @swing() }

@@ -24,7 +24,7 @@ pub view Riding() {
     <div class="playfield" on.pointerdown={press(event)}>
       <Picture class="stage" subject={:stage}/>
       if game.screen == :riding and game.current.is_in_run_up() { <Count/> }
-      <p class="announcement" role="status">{announcement(game.current)}</p>
+      <p class="announcement" role="status">{announcement(game.current, game.quiet_ticks)}</p>
       <div class="controls">
         <Picture class="beats" subject={:beats}/>
         <SqueezeButton/>
