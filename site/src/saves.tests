@@ -1,5 +1,8 @@
-import test_tabs { BrowserTab, css }
-import ./playing { Twin, figures, leave_map, news, sit_out_the_ride, small_tab, times }
+import test_tabs { BrowserTab, css, wait }
+import ./playing {
+  Twin, figures, is_in_window, leave_map, news, sit_out_the_ride, small_tab, times, verdict_shown,
+}
+import ./rules/staircases { Classic }
 
 with test_tabs
 
@@ -62,4 +65,52 @@ test "a record from before rides were timed stays, until a ride as good gives it
   tab.store(:local, "records", `{"most_home": {"sundae": 63, "trifle": 10}}`)
   tab.reload()
   expect tab.texts(css(".best:has(small)")) == ["☆☆☆ 10 of 41", "★★★ 63 of 63 in 37.24 s"]
+}
+
+const unsaved = "This ride couldn't be saved on this device."
+
+// Every line of the page that speaks of saving.
+fn said_of_saving(tab: BrowserTab) -> List<Text> {
+  tab.screen().lines().filter(it => it.contains("save")).map(it => "{it}")
+}
+
+// Pointing at an element fails if another is in the way.
+fn expect_uncovered(tab: BrowserTab, target: Str) {
+  box = tab.bounding_box(target)
+  for across in [0.2, 0.5, 0.8] {
+    for down in [0.2, 0.5, 0.8] { tab.point_at(target, box.width * across, box.height * down) }
+  }
+}
+
+test "a phone that can't save says so on each closing screen, and nothing gets in a ride's way" {
+  set_time_limit(15m)
+  (width, height) = each((360, 740), (568, 320))
+  var twin = Twin(small_tab(), :trifle)
+  tab = twin.tab
+  tab.resize(width, height)
+  tab.set_storage_full(true)
+  twin.conduct()
+  expect said_of_saving(tab) == [unsaved]
+
+  leave_map(tab, "Next staircase")
+  twin = Twin.joining(tab, Classic.sundae.staircase())
+  tab.tap("Mute")
+  twin.wait_until(0, 106)
+  expect tab.is_visible("Unmute") and said_of_saving(tab) == []
+  for part in [".board", ".stage", ".beats", ".squeeze"] { expect_uncovered(tab, css(part)) }
+  tab.tap("Squeeze")
+  expect verdict_shown(tab) == "On the beat!"
+  sit_out_the_ride(tab)
+  expect said_of_saving(tab) == [unsaved]
+
+  leave_map(tab, "All staircases")
+  twin = Twin.on_night(tab, 42, 0)
+  twin.conduct()
+  expect said_of_saving(tab) == [unsaved]
+
+  tab.set_storage_full(false)
+  leave_map(tab, "All staircases")
+  twin = Twin(tab, :parfait)
+  twin.conduct()
+  expect said_of_saving(tab) == []
 }
