@@ -1,6 +1,7 @@
 import test_tabs { BrowserTab, css, wait }
 import ./playing {
-  Twin, figures, is_in_window, leave_map, news, sit_out_the_ride, small_tab, times, verdict_shown,
+  Twin, figures, is_in_window, leave_map, news, save_idle_night, sit_out_the_ride, small_tab, times,
+  verdict_shown, window_sizes,
 }
 import ./rules/staircases { Classic }
 
@@ -113,4 +114,74 @@ test "a phone that can't save says so on each closing screen, and nothing gets i
   twin = Twin(tab, :parfait)
   twin.conduct()
   expect said_of_saving(tab) == []
+}
+
+// Goes from a closing screen to the menu, and returns whether that screen had said that its ride
+// couldn't be saved. It should have just if a fresh tab lacks what this one's menu has at `entry`.
+fn was_reported_lost(tab: BrowserTab, entry: Str) -> Bool {
+  said = said_of_saving(tab)
+  leave_map(tab, "All staircases")
+  expect said_of_saving(tab) == []
+  fresh = small_tab(address: "/?night=42")
+  is_lost = fresh.texts(entry) != tab.texts(entry)
+  fresh.close()
+  expect said == if is_lost { [unsaved] } else { [] }
+  is_lost
+}
+
+test "a classic's closing screen reports a failed save just when a reload would lose its record" {
+  set_time_limit(15m)
+  tab = small_tab()
+  for (is_full, classic, watching_ticks, is_lost) in [
+    // A record is saved, and a tie then has nothing to save.
+    (false, Classic.trifle, 300, false),
+    (true, Classic.trifle, 300, false),
+    // One staircase's lost record is reported each time, and isn't blamed on another.
+    (true, Classic.sundae, 100, true),
+    (true, Classic.trifle, 300, false),
+    (true, Classic.sundae, 100, true),
+    // Only the time is better, and it's saved once there's room.
+    (true, Classic.trifle, 100, true),
+    (false, Classic.trifle, 100, false),
+  ] {
+    tab.set_storage_full(is_full)
+    var twin = Twin(tab, classic)
+    twin.conduct(watching_ticks: watching_ticks)
+    expect was_reported_lost(
+      tab,
+      css(".departure .best:has(small)", showing: "of {twin.ride.staircase.riders()}"),
+    ) == is_lost
+  }
+}
+
+test "a night's closing screen reports a failed save just when a reload would lose its staircase" {
+  set_time_limit(15m)
+  (leg, is_too_late) = each((1, false), (2, false), (1, true))
+  var twin = Twin.on_night(small_tab(), 42, leg)
+  if is_too_late { save_idle_night(twin.tab, 42, leg + 1) }
+  twin.tab.set_storage_full(true)
+  twin.conduct()
+  expect was_reported_lost(twin.tab, css(".offered, .unfinished")) == not is_too_late
+}
+
+test "in any window, word of a failed save is in view and covers nothing, wherever the focus is" {
+  set_time_limit(10m)
+  var twin = Twin.on_night(small_tab(), 42, 2)
+  tab = twin.tab
+  tab.set_storage_full(true)
+  twin.conduct()
+  wait(2s)
+  for (width, height) in window_sizes {
+    tab.resize(width, height)
+    for button in ["All staircases", "Ride again"] {
+      tab.focus(button)
+      boxes = [css("p", text: unsaved), css(".map"), css("section")].map(it => tab.bounding_box(it))
+      for i, box in boxes {
+        expect is_in_window(box, width, height) and not boxes[..i].any(it => it.overlaps(box))
+      }
+
+      expect is_in_window(tab.bounding_box(button), width, height)
+      expect_uncovered(tab, css("p", text: unsaved))
+    }
+  }
 }
