@@ -55,6 +55,10 @@ screen shows it beside the conductor's, who watches each station for a second an
 A record is the most riders home, and among equals the least time. A tie beats nothing. A record from
 before rides were timed has no time, until a ride gets at least as many home.
 
+A closing screen whose record or night couldn't be saved says so, above its figures. Nothing is said of
+saving during a ride, nor of a mute that couldn't be saved. What wasn't saved lasts until you leave or
+reload, and is saved along with a later ride if there's room by then.
+
 ### The Night Service
 
 There are 9999 nights, each drawn from its number alone. The menu offers tonight's, counting from
@@ -225,8 +229,10 @@ tower, never twice within 150 ms. It also plays beside the menu.
   never for a tie. No other record changes. A record with no time stays until a ride gets at least as
   many home. Only a night's third staircase can change a night's record, and only that night's. Working
   out stars can't fail, whatever number was saved.
-- **Where those proofs stop:** that a result has your own riders home and time is only tested. If the
-  browser can't save, the page says so, and new records and nights last only until you leave or reload.
+- **Where those proofs stop:** that a result has your own riders home and time is only tested.
+- **Tested, with the storage full:** a closing screen says that its ride couldn't be saved just when a
+  fresh tab lacks its record or night. In thirteen sizes of window that's in view, and covers nothing.
+  On a phone, nothing covers the next ride's board, stage, strip or button.
 - **Tested:** saving and loading records, the times that are shown, and the conductor's. Times and
   nights are saved under a key of their own, so a tab that still runs the untimed game can't drop them.
 

@@ -35,6 +35,9 @@ pub live score = tally(@current.passengers)
 pub var news: News? = none
 pub var ruling: Ruling? = none
 
+// Whether that record or night couldn't be saved.
+pub var is_unsaved = false
+
 // That ride's night as it then stood.
 pub live standing: Attempt? = match @ruling {
   some(:counted(attempt, _)) | some(:too_late(attempt)) => attempt
@@ -145,10 +148,12 @@ fn finish() {
     :classic(classic) => {
       @ruling = none
       @news = saves.note(classic, ride.record())
+      @is_unsaved = saves.lacks(classic, ride.record())
     }
     :night(attempt) => {
       @ruling = saves.hand_in(attempt, ride)
       @news = if @ruling is some(:counted(_, earned)) { earned } else { none }
+      @is_unsaved = @ruling is some(:counted(_, _)) and saves.has_failed
     }
   }
 }

@@ -1,13 +1,18 @@
 // What the browser keeps of the player's rides.
+import json { Json }
 import storage
 import ./rules/attempt { Attempt, Finish }
 import ./rules/logbook { Logbook, Ruling }
 import ./rules/nights { Night }
-import ./rules/records { News, Record, Records }
+import ./rules/records { News, Record, Records, news_of }
 import ./rules/staircases { Classic }
 
-live untimed = storage.slot("records", Records {})
-live logbook = storage.slot("logbook", Logbook {})
+// The closing screen reports a failed save, since a slot's own notice would cover the next ride.
+live untimed = storage.slot("records", Records {}, shows_notice: false)
+live logbook = storage.slot("logbook", Logbook {}, shows_notice: false)
+
+// Whether the logbook has changes that couldn't be saved. It keeps them until the page is left.
+pub live has_failed = @logbook.has_failed
 
 pub fn best(classic: Classic) -> Record? { @logbook.value.best(classic, @untimed.value) }
 
@@ -17,6 +22,17 @@ pub fn note(classic: Classic, ride: Record) -> News? {
   news = @logbook.change(it => it.note(classic, ride, earlier))
   @untimed.change(it => it.note(classic, ride.home))
   news
+}
+
+// Whether the device lacks a record as good as this ride. A save that failed may be another's.
+pub fn lacks(classic: Classic, ride: Record) -> Bool {
+  kept = on_device("logbook", Logbook {}).best(classic, on_device("records", Records {}))
+  news_of(kept, ride) is not none
+}
+
+fn on_device<T: Json + Copy + Owned>(key: Str, take default: T) -> T {
+  text = Storage.get(:local, key) else return default
+  json.try_decode<T>(text) else default
 }
 
 pub live unfinished = @logbook.value.unfinished()

@@ -6,7 +6,7 @@ import ../rules/ride { Ride }
 import ./music { Note, cues, hum_level, squelch, tune_note }
 import ./speaker { Speaker }
 
-live saved = storage.slot("muted", false)
+live saved = storage.slot("muted", false, shows_notice: false)
 pub live is_muted = @saved.value
 
 // How far each line's tune has got at this station.

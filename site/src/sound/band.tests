@@ -79,6 +79,19 @@ test "muting silences everything, isn't undone by Space, and is remembered" {
   expect Speaker.play.calls.size == notes + 1
 }
 
+test "a mute that can't be saved lasts all the same, even after leaving the window" {
+  tab = at_first_station()
+  tab.set_storage_full(true)
+  tab.press("m")
+  notes = Speaker.play.calls.size
+  tab.hide()
+  tab.show()
+  tab.click("Carry on")
+  keep_tapping(tab, 4, 1060ms)
+  expect Speaker.play.calls.size == notes and hum(:blueberry) == 0.0
+  tab.press("escape")
+}
+
 // A hum follows its tower's swing, and an idle tower's is never louder than this.
 const idle_hum = 0.126
 

@@ -31,18 +31,23 @@ pub view Closing() {
 
   <div class="closing">
     <Picture class="map" subject={:closing_map}/>
-    <section>
-      <header>
-        <hgroup><p>{game.current.staircase.title}</p><h1>{headline(game.score)}</h1></hgroup>
-        <Rating stars={stars(game.score.home, game.score.total())}/>
-      </header>
-      <Riders riders={game.score}/>
-      <Times ticks={game.current.open_ticks} conductor_ticks={@conductor_ticks}/>
-      if game.standing is some(attempt) { <NightStanding attempt={attempt}/> }
-      <Notice/>
-      <Onward/>
-      <Journeys/>
-    </section>
+    <div class="side-panel">
+      if game.is_unsaved {
+        <p class="unsaved" role="alert">"This ride couldn't be saved on this device."</p>
+      }
+      <section>
+        <header>
+          <hgroup><p>{game.current.staircase.title}</p><h1>{headline(game.score)}</h1></hgroup>
+          <Rating stars={stars(game.score.home, game.score.total())}/>
+        </header>
+        <Riders riders={game.score}/>
+        <Times ticks={game.current.open_ticks} conductor_ticks={@conductor_ticks}/>
+        if game.standing is some(attempt) { <NightStanding attempt={attempt}/> }
+        <Notice/>
+        <Onward/>
+        <Journeys/>
+      </section>
+    </div>
   </div>
 }
 
