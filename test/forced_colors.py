@@ -25,10 +25,13 @@ def box_of(page, element):
     return page.run(f"{element}.getBoundingClientRect().toJSON()")
 
 
-def pixels(page, x, y, width, height):
+def picture(page, x, y, width, height):
     clip = {"x": round(x), "y": round(y), "width": round(width), "height": round(height), "scale": 1}
-    png = page.call("Page.captureScreenshot", clip=clip)["data"]
-    levels = [int(level) for level in page.run(f"({PIXELS})('{png}')").split(",")]
+    return page.call("Page.captureScreenshot", clip=clip)["data"]
+
+
+def pixels(page, *box):
+    levels = [int(level) for level in page.run(f"({PIXELS})('{picture(page, *box)}')").split(",")]
     return list(zip(levels[0::3], levels[1::3], levels[2::3]))
 
 
@@ -45,6 +48,24 @@ def expect_contrast(page, name, selector, x, y, width, height):
         contrast = (max(seen) + 0.05) / (min(seen) + 0.05)
         if contrast < 4.5:
             faults.append(f"In the {theme} theme, {name} has a contrast of {contrast:.1f}.")
+
+
+def expect_same_pictures(page, screen, canvases):
+    """Expects every canvas, with whatever is behind or over it, to look as it does with no theme."""
+    assert page.run("document.querySelectorAll('canvas').length") == canvases
+    for index in range(canvases):
+        canvas = f"document.querySelectorAll('canvas')[{index}]"
+
+        # The page shows at a rounded corner, and along an edge that falls within a pixel.
+        inset = 2 + page.run(f"parseFloat(getComputedStyle({canvas}).borderRadius)")
+        seen = {}
+        for theme in [None] + THEMES:
+            set_theme(page, theme)
+            box = box_of(page, canvas)
+            seen[theme] = picture(page, box["x"] + inset, box["y"] + 2, box["width"] - 2 * inset, box["height"] - 4)
+            if seen[theme] != seen[None]:
+                name = page.run(f"{canvas}.ariaLabel")
+                faults.append(f'The {theme} theme changes "{name}" {screen}.')
 
 
 def words_on_map(page):
@@ -66,17 +87,26 @@ def words_on_map(page):
 faults = []
 with built_page() as page:
     page.open(1280, 800)
+    page.wait(2500)
+    expect_same_pictures(page, "on the menu", 1)
     page.press(" ")
+    expect_same_pictures(page, "between stations", 2)
 
     # At the landing a bead is in the hoop, and the next is 159 pixels on.
     page.wait(2400)
     expect_contrast(page, "the strip's hoop", ".beats", 54, 0, 12, 8)
     expect_contrast(page, "the next bead", ".beats", 204, 19, 30, 30)
+    expect_same_pictures(page, "at a station", 2)
+    page.press("Escape")
+    page.click("dialog .primary")
+    assert page.run("document.querySelector('.count').textContent") == "3"
+    expect_same_pictures(page, "in a run-up", 2)
 
     page.resize(320, 200)
-    page.wait(145_000)
+    page.wait(150_000)
     page.resize(1280, 800)
     page.wait(0)
+    expect_same_pictures(page, "on the closing screen", 1)
     words = words_on_map(page)
     assert len(words["nobody"]) == 3
     for word in [
