@@ -7,6 +7,7 @@ want that line. Tap in time with the right tower until it flings them home.
     stet run --watch    # serves it at http://127.0.0.1:8080
     stet prove          # proves the claims
     stet test           # runs the tests, some of them in Chromium
+    stet test --scripts # also runs test/, which needs Python 3
     stet release        # writes the site to site/dist
 
 It's written in Stet, whose pages are experimental. It has been tried only in Chromium.
@@ -245,6 +246,8 @@ tower, never twice within 150 ms. It also plays beside the menu.
   counts once.
 - **Tested:** which notes are asked for at the first station, that every tower's hum swells on its
   beat, and that muting stops the sound. Nobody has listened to the sound itself.
+- **Tested, with forced colors emulated:** in a dark theme and a light one, the stage, its count, the
+  strip and the map keep their own colors, pixel for pixel. The rest of the page follows the theme.
 - **How tests read painted words:** the page reports each word that it gives a canvas, and where. The
   test then finds that word's ink in the pixels there, unless it's an emblem. It doesn't recognize the
   letters' shapes. Words, bells, lines and walks are read in a window of 1280 by 800.
@@ -264,6 +267,8 @@ tower, never twice within 150 ms. It also plays beside the menu.
 | night_service.stet | The night that's on offer, and the ways to start one |
 | saves.stet | The saved records and the unfinished night, whose rules are in rules/logbook.stet |
 | frames.stet | The port by which a test makes taps fall between frames |
+
+The scripts in test/ play the built page in Chromium, for what a page test can't reach.
 
 It uses Stet's look, icons, dialog, shortcuts and data table. It leaves out toasts, since news of a
 fling has to replace the last at once and stay beside the beat strip, and extra/zoomable, since the

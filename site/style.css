@@ -37,6 +37,10 @@ main.dark {
 }
 
 canvas { display: block; width: 100%; height: 100%; min-width: 0; min-height: 0; contain: size }
+
+/* A high-contrast theme can't change what's painted, so it mustn't change what that's painted on. */
+canvas { forced-color-adjust: none }
+
 button { font-weight: bold }
 
 .figures { display: flex; gap: 1.75rem; margin: 0 }

@@ -52,6 +52,7 @@ h1 { margin: 0; font-size: 1.45rem; font-weight: bold; line-height: 1.2; white-s
   background: var(--ink);
   color: var(--gold);
   font: bold min(clamp(2.25rem, 10vmin, 6rem), 24cqh) / 1 var(--font-heading);
+  forced-color-adjust: none;
   translate: 100%;
 }
 .announcement {
