@@ -66,8 +66,8 @@ class Page:
             width=width, height=height, deviceScaleFactor=1, mobile=False,
         )
 
-    def wait(self, ms, frame_ms=250):
-        self.run(f"letTimePass({ms}, {frame_ms})")
+    def wait(self, ms):
+        self.run(f"letTimePass({ms}, 250)")
 
     def press(self, key):
         code, number = {" ": ("Space", 32), "m": ("KeyM", 77), "Escape": ("Escape", 27)}[key]
