@@ -1,6 +1,8 @@
 #!/usr/bin/env -S python3 -B
 """Muting or pausing silences everything. This measures the sound that the page puts out, since a page
 test sees only the notes that are asked for. Times are in milliseconds from the start of a ride."""
+import random
+
 from support.built_page import built_page
 
 # A thump peaks at 0.22, and silence is 60 dB below the loudest possible.
@@ -43,6 +45,10 @@ def tap(page):
     page.press(" ")
 
 
+def nothing(_):
+    pass
+
+
 def record(page, deeds, until):
     """Rides Trifle Steps, does each deed at its time, and returns the loudness of each 10 ms."""
     page.open(320, 200)
@@ -50,7 +56,7 @@ def record(page, deeds, until):
     now = 0
 
     # Frames are few, so there's one for each moment at which a sound is expected to begin.
-    frames = [(time, lambda _: None) for time in [SETTING_OFF, END, until] if time <= until]
+    frames = [(time, nothing) for time in [SETTING_OFF, END, until] if time <= until]
     for time, deed in sorted(deeds + frames, key=lambda it: it[0]):
         page.wait(time - now)
         now = time
@@ -97,10 +103,42 @@ def check_last_tune(page):
     expect(peak(sound, END + 200, END + 1000) < SILENT, "The tune at the end plays on after a mute.")
 
 
+def check_drawn_ride(page, seed):
+    """Taps at the towers' tempos, and asks for silence at any moment and in any way. What's heard
+    afterward has to be what someone hears who had been muted for seconds, and so had nothing cut off."""
+    rng = random.Random(seed)
+    deeds, control, hushes, now = [], [], [], 0
+    while now < 40_000:
+        way, tempo = rng.choice(list(WAYS)), rng.choice([860, 1060, 1320])
+        start = now + rng.randrange(4000, 6000, 10)
+        end = start + rng.randrange(150, 500, 10)
+        taps = [(time, tap) for time in range(start - rng.randrange(10, 400, 10), now, -tempo)]
+        hush = list(zip([start, end], WAYS[way]))
+        deeds += taps + hush
+        control += taps + list(zip([now + 1500, end], MUTES["another tab"])) + (hush if way in PAUSES else [])
+
+        # Both rides get their frames at the same moments.
+        deeds.append((now + 1500, nothing))
+        control.append((start, nothing))
+        hushes.append((way, start, end))
+        now = end
+
+    sound, expected = record(page, deeds, now + 1500), record(page, control, now + 1500)
+    for way, start, end in hushes:
+        when = f"{way} at {start} ms, with seed {seed}"
+        expect(peak(sound, start + 100, end) < SILENT, f"There's sound after {when}.")
+        extra = [abs(one - other) for one, other in zip(sound, expected)]
+        expect(peak(extra, end, end + 1500) < SILENT, f"What was cut off comes back after {when}.")
+
+    assert sum(peak(sound, start - 100, start) > HEARD for _, start, _ in hushes) > len(hushes) / 2
+
+
 faults = []
 with built_page() as page:
     page.add_script("recorder.js")
     for check in [check_thumps, check_trombone, check_last_tune]:
         check(page)
+    for seed in range(3):
+        check_drawn_ride(page, seed)
 
 assert not faults, "\n" + "\n".join(faults)
