@@ -15,6 +15,8 @@ It's written in Stet, whose pages are experimental. It has been tried only in Ch
 ## How to play
 
 **Space**, a click or a touch squeezes the castle. During a ride, **Esc** pauses and **M** mutes.
+Muting or pausing in any way, even muting in another tab, silences everything within a tenth of a second.
+What was cut off isn't played later. Unless you've muted, the tune at the end of a ride plays in full.
 
 At each station, the tower that wants to get off is given a hoop, and a solid bell with that tower's
 color and letter. Tap as its lollipop swings through the hoop toward the bell. Each time that it
@@ -244,8 +246,11 @@ tower, never twice within 150 ms. It also plays beside the menu.
   tap then starts it. The conductor's taps never bring up that line on a classic.
 - **Tested:** the board fits thirteen sizes of window, from 320 pixels wide. A key that's held down
   counts once.
-- **Tested:** which notes are asked for at the first station, that every tower's hum swells on its
-  beat, and that muting stops the sound. Nobody has listened to the sound itself.
+- **Tested:** which notes are asked for at the first station, and that every tower's hum swells on its
+  beat.
+- **Tested, by recording the page's output:** a tenth of a second after each way of muting or pausing,
+  it's 60 dB below the loudest possible, and stays so. Nothing that was cut off comes back, and the tune
+  at the end has all its notes. Nobody has listened to the sound itself.
 - **Tested, with forced colors emulated:** in a dark theme and a light one, the stage, its count, the
   strip and the map keep their own colors, pixel for pixel. The rest of the page follows the theme.
 - **How tests read painted words:** the page reports each word that it gives a canvas, and where. The

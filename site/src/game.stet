@@ -80,7 +80,7 @@ pub fn show_menu() {
 pub fn pause() {
   if @screen != :riding { return }
   @screen = :paused
-  band.hush()
+  band.silence()
 }
 
 pub fn resume() {
@@ -142,7 +142,7 @@ fn tick() {
 
 fn finish() {
   @screen = :closing
-  band.hush()
+  band.stop_hums()
   ride = Finish { riders: @score, ticks: @current.open_ticks }
   match @service {
     :classic(classic) => {

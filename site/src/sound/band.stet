@@ -6,8 +6,10 @@ import ../rules/ride { Ride }
 import ./music { Note, cues, hum_level, squelch, tune_note }
 import ./speaker { Speaker }
 
-live saved = storage.slot("muted", false, shows_notice: false)
-pub live is_muted = @saved.value
+live saved =
+  storage.slot("muted", false, shows_notice: false, on.outside_change: if @is_muted { silence() })
+
+pub live is_muted: Bool = @saved.value
 
 // How far each line's tune has got at this station.
 var notes_played = Map<Line, Int>()
@@ -16,10 +18,15 @@ pub fn wake() { Speaker.wake() }
 
 pub fn toggle_mute() {
   @saved.set(not @is_muted)
-  hush()
+  silence()
 }
 
-pub fn hush() {
+pub fn silence() {
+  stop_hums()
+  Speaker.stop_notes()
+}
+
+pub fn stop_hums() {
   for line in Line.all { Speaker.hum(line, 0.0) }
 }
 

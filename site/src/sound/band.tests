@@ -10,6 +10,7 @@ type SilentSpeaker {}
 SilentSpeaker is Speaker {
   fn wake(self) {}
   fn play(self, _note: Note) {}
+  fn stop_notes(self) {}
   fn hum(self, _line: Line, _level: F64) {}
 }
 

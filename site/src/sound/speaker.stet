@@ -7,13 +7,22 @@ pub port Speaker {
   // A browser allows sound only after a press, so call this from one.
   wake()
   play(note: Note)
+
+  // Cuts off for good every note that's sounding, or is waiting out its delay.
+  stop_notes()
   hum(line: Line, level: F64)
 }
 
 const hum_volume = 0.2
 
+// Notes that are stopped fade for this many seconds, so that there's no click.
+const fade = 0.02
+
 var audio: AudioContext? = none
 var hum_gains: List<GainNode> = []
+
+// Every note since the last were stopped goes through this.
+var notes_gain: GainNode? = none
 
 pub data WebSpeaker {}
 
@@ -21,6 +30,8 @@ pub WebSpeaker is Speaker {
   fn wake(self) { wake_audio() }
 
   fn play(self, note: Note) { play_note(note) }
+
+  fn stop_notes(self) { fade_notes() }
 
   fn hum(self, line: Line, level: F64) { set_hum(line, level) }
 }
@@ -79,7 +90,23 @@ fn play_note(note: Note) {
   volume.gain.linear_ramp_to_value_at_time(loudness, start + 0.01)
   volume.gain.exponential_ramp_to_value_at_time(0.004, end)
   tone.connect(volume)
-  volume.connect(context.destination)
+  volume.connect(way_out_for_notes(context))
   tone.start(start)
   tone.stop(end)
+}
+
+fn way_out_for_notes(context: AudioContext) -> GainNode {
+  if @notes_gain is some(volume) { return volume }
+  volume = GainNode(context)
+  volume.connect(context.destination)
+  @notes_gain = volume
+  volume
+}
+
+fn fade_notes() {
+  volume = @notes_gain else return
+  now = volume.context.current_time
+  volume.gain.set_value_at_time(1.0, now)
+  volume.gain.linear_ramp_to_value_at_time(0.0, now + fade)
+  @notes_gain = none
 }
