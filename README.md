@@ -91,6 +91,15 @@ a night, no two nights have the same lines throughout, and every pair of lines m
   too, where Enter starts the night that's typed. While that isn't a night, neither key starts anything
   there, and the one button never starts tonight in its place.
 
+## Limits
+
+- A shaky or slow hand can lose riders on the tightest staircases.
+- Enlarged browser text can crowd the board.
+- After a click on the closing map, Space doesn't go on until a button has the focus again.
+- A save can be lost if the browser is killed seconds later, or if two tabs save at once.
+- A tab that couldn't save plays on from its own copy. If another tab then saves, the first doesn't hear
+  of it, and can't save until it's reloaded. Its closing screens say that they couldn't be saved.
+
 ## The rules that it keeps
 
 The proofs are about the game's numbers. That a press becomes one squeeze at the right moment, that the
@@ -216,14 +225,12 @@ tower, never twice within 150 ms. It also plays beside the menu.
 - **Proved,** whatever other tabs do to what's saved during a ride: it counts just if no staircase of
   any night has been saved, and no night given up, since it began. So a ride that began before you gave
   up its night never brings that night back.
-- **Where those proofs stop:** they're about saves that the game wrote. That the ride which is counted
-  is the one you played, that "Start again" keeps its start, and that you're asked before a night is
-  given up, are only tested.
+- **Where those proofs stop:** they take it that every tab reads and writes the one saved copy, which
+  the limits above can break. That the ride which is counted is the one you played, that "Start again"
+  keeps its start, and that you're asked before a night is given up, are only tested.
 - **Tested:** whole nights in the real page, across a reload, on another day, in two tabs, and with no
   room to save. Three tabs that act in any order agree with a plain model. The menu, its question, the
   board and the closing screens fit thirteen sizes of window, though the side panels may scroll.
-- **Not covered:** a browser has no lock on its storage, so if two tabs save within a few milliseconds
-  of each other, one of the two saves may be lost.
 
 ### No record is lost or made worse
 
@@ -273,7 +280,8 @@ tower, never twice within 150 ms. It also plays beside the menu.
 | saves.stet | The saved records and the unfinished night, whose rules are in rules/logbook.stet |
 | frames.stet | The port by which a test makes taps fall between frames |
 
-The scripts in test/ play the built page in Chromium, for what a page test can't reach.
+The scripts in test/ play the built page in Chromium, for forced colors and the sound that it puts out,
+which a page test can't reach.
 
 It uses Stet's look, icons, dialog, shortcuts and data table. It leaves out toasts, since news of a
 fling has to replace the last at once and stay beside the beat strip, and extra/zoomable, since the
