@@ -24,7 +24,8 @@ pub fn note(classic: Classic, ride: Record) -> News? {
   news
 }
 
-// Whether the device lacks a record as good as this ride. A save that failed may be another's.
+// Whether the device lacks a record as good as this ride. `has_failed` can't tell, since what
+// failed may be another staircase's record.
 pub fn lacks(classic: Classic, ride: Record) -> Bool {
   kept = on_device("logbook", Logbook {}).best(classic, on_device("records", Records {}))
   news_of(kept, ride) is not none
