@@ -94,6 +94,8 @@ a night, no two nights have the same lines throughout, and every pair of lines m
 ## Limits
 
 - A shaky or slow hand can lose riders on the tightest staircases.
+- A tap's verdict describes its timing against whatever sway remains. So the tap that restarts a nearly
+  still tower can read "Wrong way", though it works.
 - Enlarged browser text can crowd the board.
 - After a click on the closing map, Space doesn't go on until a button has the focus again.
 - A save can be lost if the browser is killed seconds later, or if two tabs save at once.
