@@ -1,7 +1,7 @@
-import test_tabs { css, open_tab, role, wait }
-import ./playing {
-  Twin, announced, at_first_station, figures, keep_tapping, press, small_tab, verdict_shown,
-}
+import test_tabs { css, role, wait }
+import ./testing/screen { announced, figures, verdict_shown }
+import ./testing/tabs { at_first_station, keep_tapping, press, small_tab }
+import ./testing/twin { Twin }
 
 with test_tabs
 

@@ -1,7 +1,9 @@
 // These put the page's frames out of step with its presses.
 import test_tabs { open_tab, wait }
 import ./frames { Frames }
-import ./playing { Twin, at_first_station, count_shown, figures, press, verdict_shown }
+import ./testing/screen { count_shown, figures, verdict_shown }
+import ./testing/tabs { at_first_station, press }
+import ./testing/twin { Twin }
 
 type LaggingFrames { lag_ms: F64 = 0.0 }
 

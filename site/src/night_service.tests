@@ -2,7 +2,10 @@
 import clock { FakeClock }
 import test_tabs { BrowserTab, css, open_blank_tab, role, wait }
 import time
-import ./playing { is_in_window, night_on_board, save_idle_night, small_tab, window_sizes }
+import ./testing/saved { save_idle_night }
+import ./testing/screen { night_on_board }
+import ./testing/tabs { small_tab }
+import ./testing/windows { is_in_window, window_sizes }
 
 with test_tabs, Clock = FakeClock {}
 

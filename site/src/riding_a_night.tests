@@ -1,27 +1,18 @@
 // These ride whole nights in the page. night_service.tests has the ways to choose one.
 import clock { FakeClock }
 import test_tabs { BrowserTab, css, wait }
-import ./playing {
-  Twin, figures, is_in_window, leave_map, news, night_on_board, save_idle_night, sit_out_the_ride,
-  small_tab, times, window_sizes,
-}
 import ./rules/conductor { Conductor }
 import ./rules/nights { Night, staircases_of }
 import ./rules/passengers { tally }
+import ./testing/saved { save_idle_night }
+import ./testing/screen {
+  closing_buttons, figures, news, night_on_board, night_standing, records_on_menu, times,
+}
+import ./testing/tabs { go_on, leave_map, sit_out_the_ride, small_tab }
+import ./testing/twin { Twin }
+import ./testing/windows { is_in_window, window_sizes }
 
 with test_tabs, Clock = FakeClock {}
-
-// The night's heading, stars and figures.
-fn standing(tab: BrowserTab) -> List<Text> { tab.texts(css(".standing :is(h2, .rating, dd)")) }
-
-fn buttons(tab: BrowserTab) -> List<Text> { tab.texts(css(".row button")) }
-
-fn records_on_menu(tab: BrowserTab) -> List<Text> { tab.texts(css(".best:has(small)")) }
-
-fn go_on(tab: BrowserTab) {
-  wait(2s)
-  tab.press("space")
-}
 
 fn conduct(tab: BrowserTab, night: Night, leg: Int) {
   var twin = Twin.joining(tab, staircases_of(night)[leg])
@@ -78,25 +69,26 @@ test "night 42, opened by a link and ridden with no taps, takes 298 s and makes 
   tab.press("space")
   ride_night_42(tab, 0, false)
   expect times(tab)[0] == "96.00 s" and news(tab) == ""
-  expect buttons(tab) == ["Next staircase", "All staircases"]
+  expect closing_buttons(tab) == ["Next staircase", "All staircases"]
   tab.press("space")
   expect night_on_board(tab) == ""
 
   go_on(tab)
   ride_night_42(tab, 1, false)
   expect times(tab)[0] == "100.00 s" and news(tab) == ""
-  expect standing(tab) == ["Night 42: third staircase next", "0 of 119", "196.00 s"]
+  expect night_standing(tab) == ["Night 42: third staircase next", "0 of 119", "196.00 s"]
 
   go_on(tab)
   ride_night_42(tab, 2, false)
   expect times(tab) == ["102.00 s", "47.95 s"] and figures(tab) == ["0 of 100", "0", "100"]
-  expect standing(tab) == ["All of night 42", "☆☆☆", "0 of 219", "0", "219", "298.00 s", "111.32 s"]
+  expect night_standing(tab)
+    == ["All of night 42", "☆☆☆", "0 of 219", "0", "219", "298.00 s", "111.32 s"]
   expect tab.texts(css(".legs tbody tr")) == [
     "First 0 of 49 0 astray, 49 in the Fridge 96.00 s conductor 27.51 s",
     "Second 0 of 70 0 astray, 70 in the Fridge 100.00 s conductor 35.86 s",
     "Third 0 of 100 0 astray, 100 in the Fridge 102.00 s conductor 47.95 s",
   ]
-  expect news(tab) == "New record set!" and buttons(tab) == ["Ride again", "All staircases"]
+  expect news(tab) == "New record set!" and closing_buttons(tab) == ["Ride again", "All staircases"]
 
   leave_map(tab, "All staircases")
   expect records_on_menu(tab) == ["☆☆☆ 0 of 219 in 298.00 s"]
@@ -117,7 +109,8 @@ test "night 42, typed on another day and played well, has the same stations, eve
     ride_night_42(tab, leg, true)
   }
 
-  expect standing(tab) == ["All of night 42", "★★★", "219 of 219", "0", "0", "111.32 s", "111.32 s"]
+  expect night_standing(tab)
+    == ["All of night 42", "★★★", "219 of 219", "0", "0", "111.32 s", "111.32 s"]
 }
 
 test "the conductor's play gets the conductor's time, and doing so again with a pause is only a tie" {
@@ -130,7 +123,7 @@ test "the conductor's play gets the conductor's time, and doing so again with a 
     expect figures(tab)[1..] == ["0", "0"] and times(tab)[0] == times(tab)[1]
   }
 
-  result = standing(tab)
+  result = night_standing(tab)
   expect result[1] == "★★★" and result[5] == result[6] and news(tab) == "New record set!"
 
   go_on(tab)
@@ -154,7 +147,7 @@ test "the conductor's play gets the conductor's time, and doing so again with a 
     conduct(tab, 8, leg)
   }
 
-  expect standing(tab) == result and news(tab) == ""
+  expect night_standing(tab) == result and news(tab) == ""
 }
 
 test "a night outlasts a reload, a later day and a classic ride, but not its unfinished staircase" {
@@ -181,7 +174,7 @@ test "a night outlasts a reload, a later day and a classic ride, but not its unf
 
   twin = Twin(tab, :trifle)
   twin.conduct()
-  expect standing(tab) == []
+  expect night_standing(tab) == []
   leave_map(tab, "All staircases")
   tab.type("Night number", "43")
   tab.click(css(".offered"))
@@ -194,7 +187,7 @@ test "a night outlasts a reload, a later day and a classic ride, but not its unf
     sit_out_the_ride(tab)
   }
 
-  expect standing(tab)[2..6] == ["0 of 219", "0", "219", "298.00 s"]
+  expect night_standing(tab)[2..6] == ["0 of 219", "0", "219", "298.00 s"]
   leave_map(tab, "All staircases")
   expect tab.count(css(".unfinished")) == 0
 }
@@ -218,7 +211,7 @@ test "when two tabs finish the same staircase, the first stands, and the other s
   expect news(other) == "This ride didn't count. Another tab finished this staircase first."
   expect news(first) == ""
   for tab in [first, other] {
-    expect standing(tab) == ["Night 42: third staircase next", "0 of 119", "196.00 s"]
+    expect night_standing(tab) == ["Night 42: third staircase next", "0 of 119", "196.00 s"]
     leave_map(tab, "Next staircase")
     expect night_on_board(tab) == "Night 42, staircase 3 of 3"
   }
@@ -231,7 +224,7 @@ test "a tab that's second to finish a night shows the first one's result, and ma
   saved = twin.tab.stored(:local, "logbook")
   twin.conduct()
   expect news(twin.tab) == "This ride didn't count. Another tab finished this staircase first."
-  expect standing(twin.tab)[2..6] == ["0 of 219", "0", "219", "298.00 s"]
+  expect night_standing(twin.tab)[2..6] == ["0 of 219", "0", "219", "298.00 s"]
   expect twin.tab.stored(:local, "logbook") == saved
 
   // Riding again would replace a night that has been begun since, so it asks.
@@ -245,7 +238,7 @@ test "if another tab ends the night while this one is at its map, going on leads
   set_time_limit(5m)
   var twin = Twin.on_night(small_tab(), 42, 0)
   twin.conduct()
-  expect standing(twin.tab) == ["Night 42: second staircase next", "49 of 49", "27.51 s"]
+  expect night_standing(twin.tab) == ["Night 42: second staircase next", "49 of 49", "27.51 s"]
   save_idle_night(twin.tab, 42, 3)
   go_on(twin.tab)
   expect twin.tab.count(css(".departure")) == 5 and twin.tab.count(css(".unfinished")) == 0
@@ -258,7 +251,7 @@ test "a ride doesn't replace a night that another tab has saved meanwhile" {
   save_idle_night(tab, 43, 1)
   conduct(tab, 42, 0)
   expect news(tab) == "This ride didn't count. Another tab has started a night in this one's place."
-  expect standing(tab) == [] and buttons(tab) == ["All staircases"]
+  expect night_standing(tab) == [] and closing_buttons(tab) == ["All staircases"]
   go_on(tab)
   expect tab.has_text(css(".unfinished"), "Carry on night 43")
 }
@@ -294,7 +287,7 @@ fn expect_ride_not_to_count(tab: BrowserTab, button: Str) {
   tab.show()
   tab.click(button)
   sit_out_the_ride(tab)
-  expect news(tab) == displaced and standing(tab) == []
+  expect news(tab) == displaced and night_standing(tab) == []
   expect tab.stored(:local, "logbook") == saved
   leave_map(tab, "All staircases")
 }
@@ -308,7 +301,7 @@ test "a night that was given up doesn't come back from a tab that was on its fir
   other.show()
   other.click("Carry on")
   sit_out_the_ride(other)
-  expect standing(other)[0] == "Night 43: second staircase next" and news(other) == ""
+  expect night_standing(other)[0] == "Night 43: second staircase next" and news(other) == ""
   leave_map(other, "All staircases")
   first.show()
   for tab in [first, other] { expect tab.has_text(css(".unfinished"), "Carry on night 43") }
@@ -325,7 +318,7 @@ test "it doesn't come back when no night has taken its place either, but can be 
 
   first.click(css(".offered"))
   conduct(first, 42, 0)
-  expect standing(first)[0] == "Night 42: second staircase next" and news(first) == ""
+  expect night_standing(first)[0] == "Night 42: second staircase next" and news(first) == ""
 }
 
 test "in any window, a night's closing screens fit, and keep the map in view" {
@@ -338,7 +331,7 @@ test "in any window, a night's closing screens fit, and keep the map in view" {
     wait(2s)
     for (width, height) in window_sizes {
       tab.resize(width, height)
-      for button in buttons(tab).reversed() {
+      for button in closing_buttons(tab).reversed() {
         tab.focus(button)
         expect is_in_window(tab.bounding_box(button), width, height)
         expect is_in_window(tab.bounding_box(css(".map")), width, height)

@@ -1,9 +1,9 @@
 // The run-up after a pause, as it's played. draw/stage.tests and sound/band.tests have how it looks
 // and sounds.
 import test_tabs { BrowserTab, css, role, wait }
-import ./playing {
-  Twin, announced, count_shown, figures, press, sit_out_the_ride, small_tab, times, verdict_shown,
-}
+import ./testing/screen { announced, count_shown, figures, times, verdict_shown }
+import ./testing/tabs { press, sit_out_the_ride, small_tab }
+import ./testing/twin { Twin }
 
 with test_tabs
 

@@ -1,16 +1,17 @@
 import test_tabs { BrowserTab, css, wait }
-import ./playing {
-  Twin, figures, is_in_window, leave_map, news, save_idle_night, sit_out_the_ride, small_tab, times,
-  verdict_shown, window_sizes,
-}
 import ./rules/staircases { Classic }
+import ./testing/saved { save_idle_night }
+import ./testing/screen { figures, news, records_on_menu, times, verdict_shown }
+import ./testing/tabs { leave_map, sit_out_the_ride, small_tab }
+import ./testing/twin { Twin }
+import ./testing/windows { is_in_window, window_sizes }
 
 with test_tabs
 
 // Goes back to the menu, and reads its records.
 fn records_after_leaving(tab: BrowserTab) -> List<Text> {
   leave_map(tab, "All staircases")
-  tab.texts(css(".best:has(small)"))
+  records_on_menu(tab)
 }
 
 test "a record on Trifle Steps goes to more riders home, and then to less time" {
@@ -51,7 +52,7 @@ test "a record from before rides were timed stays, until a ride as good gives it
   tab = small_tab()
   tab.store(:local, "records", `{"most_home": {"sundae": 63}}`)
   tab.reload()
-  expect tab.texts(css(".best:has(small)")) == ["★★★ 63 of 63"]
+  expect records_on_menu(tab) == ["★★★ 63 of 63"]
 
   sit_out_the_ride(Twin(tab, :sundae).tab)
   expect news(tab) == ""
@@ -65,7 +66,7 @@ test "a record from before rides were timed stays, until a ride as good gives it
   // A tab that's still running the untimed game saves a ride of its own.
   tab.store(:local, "records", `{"most_home": {"sundae": 63, "trifle": 10}}`)
   tab.reload()
-  expect tab.texts(css(".best:has(small)")) == ["☆☆☆ 10 of 41", "★★★ 63 of 63 in 37.24 s"]
+  expect records_on_menu(tab) == ["☆☆☆ 10 of 41", "★★★ 63 of 63 in 37.24 s"]
 }
 
 const unsaved = "This ride couldn't be saved on this device."

@@ -1,13 +1,14 @@
 // These read the closing map back from the page.
 import test_tabs { BrowserTab }
-import ../playing { Twin, awkward_maps, is_color, play_midnight_with_mishaps, small_tab }
-import ../reading {
-  Reader, emblems, is_emblem, is_showing, map_pixel, on_map, shirt_colors, words_on,
-}
 import ../rules/conductor { Conductor }
 import ../rules/lines { Line }
 import ../rules/parties { Party }
 import ../rules/staircases { Classic }
+import ../testing/canvas { Reader, emblems, is_emblem, is_showing, map_pixel, on_map, words_on }
+import ../testing/colors { is_color, shirt_colors }
+import ../testing/rides { awkward_maps }
+import ../testing/tabs { small_tab }
+import ../testing/twin { Twin, play_midnight_with_mishaps }
 import ./point { Point }
 import ./words { Proofreader, Word }
 

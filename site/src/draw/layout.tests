@@ -1,6 +1,6 @@
-import ../playing { every_castle }
 import ../rules/conductor { Conductor }
 import ../rules/staircases { Classic }
+import ../testing/rides { every_castle }
 import ./point { along }
 
 test "a slower tower is a taller one" {

@@ -1,16 +1,18 @@
 // These read the canvases back.
 import math { tau }
 import test_tabs { BoundingBox, BrowserTab, TestColor, css, open_tab, wait }
-import ../playing {
-  Twin, announced, at_first_station, count_shown, every_castle, figures, is_color, is_in_window,
-  verdict_shown, window_sizes,
-}
-import ../reading { Reader, emblems, is_emblem, is_showing, terminus_colors, words_on }
 import ../rules/coach { wanted_towers }
 import ../rules/conductor { Conductor }
 import ../rules/lines { Line }
 import ../rules/ride { Ride, flop_ticks }
 import ../rules/staircases { Classic, Station }
+import ../testing/canvas { Reader, emblems, is_emblem, is_showing, words_on }
+import ../testing/colors { is_color, terminus_colors }
+import ../testing/rides { every_castle }
+import ../testing/screen { announced, count_shown, figures, verdict_shown }
+import ../testing/tabs { at_first_station }
+import ../testing/twin { Twin }
+import ../testing/windows { is_in_window, window_sizes }
 import ./layout { bell_hook, branch, spine }
 import ./point { Point, upward }
 import ./words { Proofreader, Word }

@@ -1,8 +1,9 @@
 import test_tabs { css, open_tab, wait }
-import ../playing {
-  Twin, at_first_station, count_shown, figures, keep_tapping, leave_map, press, sit_out_the_ride,
-  small_tab, times, verdict_shown,
+import ../testing/screen { count_shown, figures, times, verdict_shown }
+import ../testing/tabs {
+  at_first_station, keep_tapping, leave_map, press, sit_out_the_ride, small_tab,
 }
+import ../testing/twin { Twin }
 import ./music { Voice }
 
 type SilentSpeaker {}

@@ -1,15 +1,17 @@
 import test_tabs { BrowserTab, TestColor, css, open_tab, role, wait }
 import ../draw/plan { destination_spot, line_route, yard }
 import ../draw/point { Point, at }
-import ../playing {
-  Twin, after_a_mixed_ride, awkward_maps, figures, is_color, is_in_window,
-  play_midnight_with_mishaps, play_well, sit_out_the_ride, small_tab, times, window_sizes,
-}
-import ../reading { on_map, shirt_colors, terminus_colors }
 import ../rules/lines { Line }
 import ../rules/outcome { Destination }
 import ../rules/ride { Ride }
 import ../rules/staircases { Classic }
+import ../testing/canvas { on_map }
+import ../testing/colors { is_color, shirt_colors, terminus_colors }
+import ../testing/rides { awkward_maps }
+import ../testing/screen { figures, times }
+import ../testing/tabs { sit_out_the_ride, small_tab }
+import ../testing/twin { Twin, after_a_mixed_ride, play_midnight_with_mishaps, play_well }
+import ../testing/windows { is_in_window, window_sizes }
 
 with test_tabs
 

@@ -1,5 +1,7 @@
 import test_tabs { BrowserTab, css, open_blank_tab, open_tab, role, wait }
-import ../playing { figures, play_well, sit_out_the_ride, times }
+import ../testing/screen { closing_buttons, figures, records_on_menu, times }
+import ../testing/tabs { leave_map, sit_out_the_ride }
+import ../testing/twin { play_well }
 
 with test_tabs
 
@@ -19,10 +21,9 @@ test "the hardest staircase can be won, and its record outlasts a worse ride and
   expect figures(tab) == ["100 of 100", "0", "0"]
   won_in = times(tab)[1]
   expect tab.count(css("tbody tr")) == 30
-  expect tab.texts(css(".row button")) == ["Ride again", "All staircases"]
+  expect closing_buttons(tab) == ["Ride again", "All staircases"]
 
-  wait(2s)
-  tab.click("Ride again")
+  leave_map(tab, "Ride again")
   sit_out_the_ride(tab)
   expect figures(tab) == ["0 of 100", "0", "100"]
   tab.reload()
@@ -31,7 +32,7 @@ test "the hardest staircase can be won, and its record outlasts a worse ride and
 
 test "the one button starts the first staircase that isn't yet perfect" {
   tab = with_records(`{"most_home": {"trifle": 41, "sundae": 42}}`)
-  expect tab.texts(css(".best:has(small)")) == ["★★★ 41 of 41", "★★☆ 42 of 63"]
+  expect records_on_menu(tab) == ["★★★ 41 of 41", "★★☆ 42 of 63"]
   tab.press("space")
   expect tab.texts(css("h1")) == ["Sprinkle Hill"]
 }

@@ -1,7 +1,10 @@
 import test_tabs { BrowserTab, css, open_tab }
-import ../playing { Twin, is_in_window, night_on_board, save_idle_night, window_sizes }
 import ../rules/conductor { Conductor }
 import ../rules/nights { staircases_of }
+import ../testing/saved { save_idle_night }
+import ../testing/screen { night_on_board }
+import ../testing/twin { Twin }
+import ../testing/windows { is_in_window, window_sizes }
 
 with test_tabs
 

@@ -1,9 +1,10 @@
-// What the tests that read the canvases share.
+// Reading the canvases.
 import test_tabs { BrowserTab, TestColor, css }
-import ./draw/point { Point, at }
-import ./draw/words { Proofreader, Word }
-import ./playing { Twin, is_color }
-import ./views/picture { Subject }
+import ../draw/point { Point, at }
+import ../draw/words { Proofreader, Word }
+import ../views/picture { Subject }
+import ./colors { is_color }
+import ./twin { Twin }
 
 pub shared type Reader { pub is_looking: Bool = false }
 
@@ -52,9 +53,6 @@ pub fn is_showing(tab: BrowserTab, subject: Subject, word: Word) -> Bool {
   })
 }
 
-// In the order of the lines, from Raspberry to Mint.
-pub const shirt_colors = [0xf5477b, 0x47b2f5, 0xf5d047, 0xaa47f5, 0x47f59e]
-pub const terminus_colors = [0xf42a66, 0x2aa6f4, 0xf4c82a, 0x9c2af4, 0x2af48f]
 pub const emblems = ["🏖️", "✈️", "🎺", "🔭", "🦒"]
 
 // An emblem has colors of its own, so `is_showing` can't look for its ink.

@@ -1,0 +1,17 @@
+// Rides that need no page.
+import ../rules/lines { Line }
+import ../rules/nights { Night }
+import ../rules/ride { Ride }
+import ../rules/staircases { Staircase, Station }
+
+// A ride for each castle that a staircase can have, which is any three towers or more.
+pub fn every_castle() -> List<Ride> {
+  choices = List.filled_by(32, bits => Line.all.filter(line => (bits >> Int(line)) & 1 == 1))
+  choices.filter(lines => lines.size >= 3).map(lines => {
+    Ride(Staircase { title: "", seconds: 1, stations: [Station { name: "", lines }] })
+  })
+}
+
+// Each of these maps has an interchange whose lines both climb. The first has three termini, and
+// the others have theirs moved down as far as any such map does.
+pub const awkward_maps: List<(Night, Int)> = [(6, 0), (23, 1), (67, 2)]
