@@ -1,7 +1,6 @@
 // These ride whole nights in the page. night_service.tests has the ways to choose one.
 import clock { FakeClock }
 import test_tabs { BrowserTab, css, wait }
-import ./rules/conductor { Conductor }
 import ./rules/nights { Night, staircases_of }
 import ./rules/passengers { tally }
 import ./testing/saved { save_idle_night }
@@ -13,11 +12,6 @@ import ./testing/twin { Twin }
 import ./testing/windows { is_in_window, window_sizes }
 
 with test_tabs, Clock = FakeClock {}
-
-fn conduct(tab: BrowserTab, night: Night, leg: Int) {
-  var twin = Twin.joining(tab, staircases_of(night)[leg])
-  twin.conduct()
-}
 
 const stops_of_night_42: List<List<Text>> = [
   [
@@ -46,20 +40,15 @@ const stops_of_night_42: List<List<Text>> = [
 // Rides a staircase of night 42, and expects the board to name each of its stations and lines.
 fn ride_night_42(tab: BrowserTab, leg: Int, is_conducted: Bool) {
   expect night_on_board(tab) == "Night 42, staircase {leg + 1} of 3"
-  var twin = Twin.joining(tab, staircases_of(42)[leg])
-  var conductor = Conductor()
-  var stops = List<Text>()
-  while twin.ride.phase != :ended {
-    if conductor.taps_now(twin.ride) and is_conducted { twin.squeeze() }
-    twin.tick()
-    if twin.ride.phase == :calling and twin.ride.phase_ticks == 0 {
-      twin.let_page_catch_up()
-      stops.push(tab.texts(css(".stop h1, .line-tag")).join(", ").replace(" Line", ""))
-    }
+  var twin = Twin.joining(tab, staircases_of(42)[leg]), stops = List<Text>()
+  for stop in 0..twin.ride.stations.size {
+    twin.wait_until(stop, 0)
+    stops.push(tab.texts(css(".stop h1, .line-tag")).join(", ").replace(" Line", ""))
+    if is_conducted { twin.conduct_until(ride => ride.phase != :calling) }
   }
 
   expect stops == stops_of_night_42[leg]
-  sit_out_the_ride(tab)
+  twin.sit_out()
 }
 
 test "night 42, opened by a link and ridden with no taps, takes 298 s and makes only its own record" {
@@ -119,7 +108,7 @@ test "the conductor's play gets the conductor's time, and doing so again with a 
   tab.press("space")
   for leg in 0..3 {
     if leg > 0 { go_on(tab) }
-    conduct(tab, 8, leg)
+    Twin.joining(tab, staircases_of(8)[leg]).conduct()
     expect figures(tab)[1..] == ["0", "0"] and times(tab)[0] == times(tab)[1]
   }
 
@@ -128,23 +117,18 @@ test "the conductor's play gets the conductor's time, and doing so again with a 
 
   go_on(tab)
   expect night_on_board(tab) == "Night 8, staircase 1 of 3"
-  var twin = Twin.joining(tab, staircases_of(8)[0]), conductor = Conductor()
-  while twin.ride.phase != :ended {
-    if conductor.taps_now(twin.ride) { twin.squeeze() }
-    twin.tick()
-    if twin.ride.stop == 1 and twin.ride.phase == :calling and twin.ride.phase_ticks == 250 {
-      twin.let_page_catch_up()
-      tab.press("escape")
-      wait(1m)
-      tab.press("escape")
-      wait(3s)
-    }
-  }
+  var twin = Twin.joining(tab, staircases_of(8)[0])
+  twin.conduct_until(ride => ride.stop == 1 and ride.phase == :calling and ride.phase_ticks == 250)
 
-  sit_out_the_ride(tab)
+  // The twin isn't told of the pause, so that its conductor goes on as if there had been none.
+  tab.press("escape")
+  wait(1m)
+  tab.press("escape")
+  wait(3s)
+  twin.conduct()
   for leg in 1..3 {
     go_on(tab)
-    conduct(tab, 8, leg)
+    Twin.joining(tab, staircases_of(8)[leg]).conduct()
   }
 
   expect night_standing(tab) == result and news(tab) == ""
@@ -156,13 +140,7 @@ test "a night outlasts a reload, a later day and a classic ride, but not its unf
   tab.press("space")
   sit_out_the_ride(tab)
   go_on(tab)
-  var twin = Twin.joining(tab, staircases_of(42)[1]), conductor = Conductor()
-  while tally(twin.ride.passengers).home == 0 {
-    if conductor.taps_now(twin.ride) { twin.squeeze() }
-    twin.tick()
-  }
-
-  twin.let_page_catch_up()
+  Twin.joining(tab, staircases_of(42)[1]).conduct_until(ride => tally(ride.passengers).home > 0)
   expect figures(tab)[1] == "4 of 70"
   Clock.ms += 86_400_000
   tab.reload()
@@ -172,8 +150,7 @@ test "a night outlasts a reload, a later day and a classic ride, but not its unf
   expect tab.texts(css(".unfinished")) == offer
   expect tab.has_text(css(".offered"), "Night 42") and records_on_menu(tab) == []
 
-  twin = Twin(tab, :trifle)
-  twin.conduct()
+  Twin(tab, :trifle).conduct()
   expect night_standing(tab) == []
   leave_map(tab, "All staircases")
   tab.type("Night number", "43")
@@ -206,7 +183,7 @@ test "when two tabs finish the same staircase, the first stands, and the other s
   sit_out_the_ride(first)
   other.show()
   other.click("Carry on")
-  conduct(other, 42, 1)
+  Twin.joining(other, staircases_of(42)[1]).conduct()
   expect figures(other)[0] == "70 of 70"
   expect news(other) == "This ride didn't count. Another tab finished this staircase first."
   expect news(first) == ""
@@ -249,7 +226,7 @@ test "a ride doesn't replace a night that another tab has saved meanwhile" {
   tab = small_tab(address: "/?night=42")
   tab.press("space")
   save_idle_night(tab, 43, 1)
-  conduct(tab, 42, 0)
+  Twin.joining(tab, staircases_of(42)[0]).conduct()
   expect news(tab) == "This ride didn't count. Another tab has started a night in this one's place."
   expect night_standing(tab) == [] and closing_buttons(tab) == ["All staircases"]
   go_on(tab)
@@ -317,7 +294,7 @@ test "it doesn't come back when no night has taken its place either, but can be 
   for tab in [first, other] { expect tab.count(css(".unfinished")) == 0 }
 
   first.click(css(".offered"))
-  conduct(first, 42, 0)
+  Twin.joining(first, staircases_of(42)[0]).conduct()
   expect night_standing(first)[0] == "Night 42: second staircase next" and news(first) == ""
 }
 
@@ -327,7 +304,7 @@ test "in any window, a night's closing screens fit, and keep the map in view" {
   save_idle_night(tab, 9999, 1)
   for leg in 1..3 {
     go_on(tab)
-    conduct(tab, 9999, leg)
+    Twin.joining(tab, staircases_of(9999)[leg]).conduct()
     wait(2s)
     for (width, height) in window_sizes {
       tab.resize(width, height)

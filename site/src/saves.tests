@@ -1,5 +1,6 @@
 import test_tabs { BrowserTab, css, wait }
 import ./rules/staircases { Classic }
+import ./testing/mishaps { trifle_with_mishaps }
 import ./testing/saved { save_idle_night }
 import ./testing/screen { figures, news, records_on_menu, times, verdict_shown }
 import ./testing/tabs { leave_map, sit_out_the_ride, small_tab }
@@ -22,16 +23,7 @@ test "a record on Trifle Steps goes to more riders home, and then to less time" 
   expect news(tab) == "New record set!"
   expect records_after_leaving(tab) == ["☆☆☆ 0 of 41 in 120.00 s"]
 
-  var twin = Twin(tab, :trifle)
-  for stop, gap in [86, 132] {
-    twin.wait_until(stop, 0)
-    for _ in 0..6 {
-      twin.wait_ticks(gap)
-      twin.squeeze()
-    }
-  }
-
-  sit_out_the_ride(tab)
+  _ = trifle_with_mishaps(tab)
   expect news(tab) == "Record beaten! It was 0 of 41 in 120.00 s."
   expect records_after_leaving(tab) == ["☆☆☆ 10 of 41 in 68.12 s"]
 
@@ -40,8 +32,7 @@ test "a record on Trifle Steps goes to more riders home, and then to less time" 
     (100, "27.31 s", "Record beaten! It was 41 of 41 in 35.91 s.", "★★★ 41 of 41 in 27.31 s"),
     (300, "35.91 s", "", "★★★ 41 of 41 in 27.31 s"),
   ] {
-    twin = Twin(tab, :trifle)
-    twin.conduct(watching_ticks: watching_ticks)
+    Twin(tab, :trifle, watching_ticks: watching_ticks).conduct()
     expect times(tab) == [time, "27.31 s"] and news(tab) == said
     expect records_after_leaving(tab) == [record]
   }
@@ -58,8 +49,7 @@ test "a record from before rides were timed stays, until a ride as good gives it
   expect news(tab) == ""
   expect records_after_leaving(tab) == ["★★★ 63 of 63"]
 
-  var twin = Twin(tab, :sundae)
-  twin.conduct()
+  Twin(tab, :sundae).conduct()
   expect news(tab) == "New record set!"
   expect records_after_leaving(tab) == ["★★★ 63 of 63 in 37.24 s"]
 
@@ -106,14 +96,12 @@ test "a phone that can't save says so on each closing screen, and nothing gets i
   expect said_of_saving(tab) == [unsaved]
 
   leave_map(tab, "All staircases")
-  twin = Twin.on_night(tab, 42, 0)
-  twin.conduct()
+  Twin.on_night(tab, 42, 0).conduct()
   expect said_of_saving(tab) == [unsaved]
 
   tab.set_storage_full(false)
   leave_map(tab, "All staircases")
-  twin = Twin(tab, :parfait)
-  twin.conduct()
+  Twin(tab, :parfait).conduct()
   expect said_of_saving(tab) == []
 }
 
@@ -146,11 +134,10 @@ test "a classic's closing screen reports a failed save just when a reload would 
     (false, Classic.trifle, 100, false),
   ] {
     tab.set_storage_full(is_full)
-    var twin = Twin(tab, classic)
-    twin.conduct(watching_ticks: watching_ticks)
+    Twin(tab, classic, watching_ticks: watching_ticks).conduct()
     expect was_reported_lost(
       tab,
-      css(".departure .best:has(small)", showing: "of {twin.ride.staircase.riders()}"),
+      css(".departure .best:has(small)", showing: "of {classic.staircase().riders()}"),
     ) == is_lost
   }
 }

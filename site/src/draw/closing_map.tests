@@ -1,47 +1,18 @@
 // These read the closing map back from the page.
 import test_tabs { BrowserTab }
-import ../rules/conductor { Conductor }
 import ../rules/lines { Line }
 import ../rules/parties { Party }
 import ../rules/staircases { Classic }
 import ../testing/canvas { Reader, emblems, is_emblem, is_showing, map_pixel, on_map, words_on }
 import ../testing/colors { is_color, shirt_colors }
+import ../testing/mishaps { midnight_with_mishaps, sloppy_ride, trifle_with_mishaps }
 import ../testing/rides { awkward_maps }
 import ../testing/tabs { small_tab }
-import ../testing/twin { Twin, play_midnight_with_mishaps }
+import ../testing/twin { Twin }
 import ./point { Point }
 import ./words { Proofreader, Word }
 
 with test_tabs, Proofreader = Reader {}
-
-// Lemon is flung at Custard Cross and Raspberry at Wibbledon, and Blueberry stays aboard.
-fn trifle_with_mishaps() -> Twin {
-  var twin = Twin(small_tab(), :trifle)
-  for stop, gap in [86, 132] {
-    twin.wait_until(stop, 0)
-    for _ in 0..6 {
-      twin.wait_ticks(gap)
-      twin.squeeze()
-    }
-  }
-
-  twin.play_on(_ => false)
-  twin
-}
-
-// Every other station goes well. At the rest, the taps are for a tower that isn't wanted there.
-fn sloppy_ride(take twin: Twin) -> Twin {
-  var conductor = Conductor()
-  twin.play_on(ride => {
-    is_on_beat = conductor.taps_now(ride)
-    station = ride.station() else return false
-    wrong =
-      ride.staircase.lines().first_where(it => not station.lines.has(it)) else panic("all call")
-    if ride.stop % 2 == 0 { is_on_beat } else { ride.phase_ticks % wrong.period == 0 }
-  })
-
-  twin
-}
 
 fn distance_to(word: Word, pixel: Point) -> F64 {
   offset = pixel - word.center
@@ -53,7 +24,6 @@ data MapWords { stations: List<Text>, places: List<Text> }
 
 // Reads the map once its crowds have arrived. Every word counts, for whatever it's nearest to.
 fn read_map(take twin: Twin) -> MapWords {
-  twin.let_page_catch_up()
   twin.tab.resize(1280, 800)
   twin.wait_ticks(400)
   var words = words_on(edit twin, :closing_map).sorted_by(it => (is_emblem(it), it.center.y))
@@ -77,7 +47,7 @@ fn read_map(take twin: Twin) -> MapWords {
 
 test "after mishaps on Trifle Steps, the map names each station and counts each crowd" {
   set_time_limit(5m)
-  map = read_map(trifle_with_mishaps())
+  map = read_map(trifle_with_mishaps(small_tab()))
   expect map.stations == ["Custard Cross", "Wibbledon", "Oompah Circus", "Spoon Lane"]
   expect map.places == [
     "Seaside / 10 home / 🏖️",
@@ -89,7 +59,7 @@ test "after mishaps on Trifle Steps, the map names each station and counts each 
 
 test "after mishaps on The Midnight Mould, the map counts each crowd" {
   set_time_limit(5m)
-  expect read_map(play_midnight_with_mishaps(small_tab())).places == [
+  expect read_map(midnight_with_mishaps(small_tab())).places == [
     "Seaside / 10 home / 🏖️",
     "Airport / 20 home, 11 astray / ✈️",
     "Bandstand / 9 astray / 🎺",
@@ -183,7 +153,6 @@ fn shirt_over(tab: BrowserTab, feet: Point) -> Line? {
 // Watches all the tracks as the map opens, and returns each shirt that it sees, and where. Every
 // party has to be seen on its own way, and no shirt anywhere that its riders shouldn't be.
 fn watch_the_walk(take twin: Twin) -> List<(Line, Point)> {
-  twin.let_page_catch_up()
   twin.tab.resize(1280, 800)
   tracks = line_routes(twin.ride).map(((_, route)) => route) + [express_route(twin.ride)]
   posts = tracks.flat_map(route => List.filled_by(30, i => along(route, F64(i) / 29.0)))
@@ -214,7 +183,7 @@ fn seen_near(sightings: [(Line, Point)], spot: Point) -> List<Line> {
 
 test "after mishaps on Trifle Steps, the band walks the Blueberry Line and not its own" {
   set_time_limit(5m)
-  twin = trifle_with_mishaps()
+  twin = trifle_with_mishaps(small_tab())
   (ride, sightings) = (twin.ride, watch_the_walk(twin))
 
   leaving = List.filled_by(4, i => seen_near(sightings, station_spot(ride, i) + at(60.0, 0.0)))

@@ -2,7 +2,6 @@
 import math { tau }
 import test_tabs { BoundingBox, BrowserTab, TestColor, css, open_tab, wait }
 import ../rules/coach { wanted_towers }
-import ../rules/conductor { Conductor }
 import ../rules/lines { Line }
 import ../rules/ride { Ride, flop_ticks }
 import ../rules/staircases { Classic, Station }
@@ -162,14 +161,12 @@ test "every line gets a bell, a hoop that lights on its beat, and its own lane o
 
 test "each tower's lollipop is at its bell whenever it flings a party" {
   set_time_limit(5m)
-  var twin = Twin(open_tab("/"), :midnight), conductor = Conductor(), seen = Set<Line>()
+  var twin = Twin(open_tab("/"), :midnight), seen = Set<Line>()
   stage = Stage(twin.tab)
   while twin.ride.stop < 3 {
-    if conductor.taps_now(twin.ride) { twin.squeeze() }
-    twin.tick()
-    for flung in twin.ride.passengers.filter(it => it.exit?.tick == twin.ride.clock) {
-      twin.let_page_catch_up()
-      line = flung.party.line
+    earlier = twin.ride.clock
+    twin.conduct_until(ride => ride.stop == 3 or not flung_since(ride, earlier).is_empty())
+    for line in flung_since(twin.ride, earlier) {
       spot = lollipop_spot(line, twin.ride.castle.towers[Int(line)].sway.tilt())
       expect spot.distance(lollipop_spot(line, 1.0)) < 10.0
 
@@ -183,6 +180,11 @@ test "each tower's lollipop is at its bell whenever it flings a party" {
   }
 
   expect seen.size == 5
+}
+
+// The towers that have flung a party after this tick.
+fn flung_since(ride: Ride, tick: Int) -> List<Line> {
+  ride.passengers.filter(it => it.exit is some(exit) and exit.tick > tick).map(it => it.party.line)
 }
 
 // Nobody else wears this red.
@@ -208,10 +210,8 @@ test "the party that's drawn on the roof is the one that's flung, and it's seen 
   stage = Stage(twin.tab)
   twin.wait_until(0, 86)
   expect is_band_on_roof(stage)
-  for beat in 1..=4 {
-    twin.wait_until(0, 86 * beat)
-    twin.squeeze()
-  }
+  twin.squeeze()
+  twin.tap_steadily(0, 86, taps: 3)
 
   // By the time that the tower is upright again, the band has flown clear of it.
   twin.wait_until(0, 86 * 5)
@@ -239,10 +239,7 @@ test "on an upright phone, Raspberry's lollipop doesn't swing off the stage" {
   tab = open_tab("/")
   tab.resize(360, 740)
   var twin = Twin(tab, :midnight)
-  for beat in 1..=5 {
-    twin.wait_until(1, 132 * beat)
-    twin.squeeze()
-  }
+  twin.tap_steadily(1, 132, taps: 5)
 
   // This is the far end of its backswing.
   twin.wait_until(1, 132 * 5 + 99)
@@ -317,7 +314,7 @@ const letters = ["R", "B", "L", "G", "M"]
 
 test "on every landing of every staircase, each letter and each sign is its own" {
   set_time_limit(5m)
-  var twin = Twin(open_tab("/"), Classic.all[each(0..5)]), conductor = Conductor()
+  var twin = Twin(open_tab("/"), Classic.all[each(0..5)])
   stage = Stage(twin.tab)
   expect stage.name_board(words_on(edit twin, :stage)) == twin.ride.staircase.title
   for stop, station in copy twin.ride.stations {
@@ -334,10 +331,7 @@ test "on every landing of every staircase, each letter and each sign is its own"
     }
 
     expect_beads(edit twin, station.lines.map(line => (line, letters[Int(line)])))
-    while twin.ride.phase == :calling {
-      if conductor.taps_now(twin.ride) { twin.squeeze() }
-      twin.tick()
-    }
+    twin.conduct_until(ride => ride.phase != :calling)
   }
 
   while twin.ride.phase != :flopping { twin.tick() }
@@ -376,11 +370,9 @@ fn light_spots(twin: Twin, line: Line) -> List<Bool> {
 
 // Taps in time with a tower from the landing on, and stops short of flinging anybody.
 fn wake(edit twin: Twin, stop: Int, line: Line) {
-  for beat in 0..3 {
-    twin.wait_until(stop, line.period * beat)
-    twin.squeeze()
-  }
-
+  twin.wait_until(stop, 0)
+  twin.squeeze()
+  twin.tap_steadily(stop, line.period, taps: 2)
   twin.wait_ticks(line.period / 2)
 }
 
@@ -457,11 +449,7 @@ fn blueberry_bell(twin: Twin) -> (Bool, Bool) {
 test "a wide swing's bell is held aside for a run-up, and rings on the first swing after it" {
   set_time_limit(3m)
   var twin = Twin(open_tab("/"), :trifle)
-  for beat in 1..=5 {
-    twin.wait_until(0, 106 * beat)
-    twin.squeeze()
-  }
-
+  twin.tap_steadily(0, 106, taps: 5)
   twin.wait_until(0, 106 * 6)
   expect figures(twin.tab)[1] == "6 of 41" and blueberry_bell(twin) == (true, false)
   twin.pause()

@@ -30,3 +30,5 @@ pub fn night_standing(tab: BrowserTab) -> List<Text> {
 pub fn closing_buttons(tab: BrowserTab) -> List<Text> { tab.texts(css(".row button")) }
 
 pub fn records_on_menu(tab: BrowserTab) -> List<Text> { tab.texts(css(".best:has(small)")) }
+
+pub fn is_at_map(tab: BrowserTab) -> Bool { tab.count(css(".map")) == 1 }

@@ -1,5 +1,6 @@
 // Opening the page, and pressing things in it. To follow a ride tick by tick, see twin.tests.
 import test_tabs { BrowserTab, css, open_tab, wait }
+import ./screen { is_at_map }
 
 // A small stage is quicker to paint, so the window is enlarged only for the map.
 pub fn small_tab(address: Str = "/", browser: Str = "tab") -> BrowserTab {
@@ -37,7 +38,7 @@ pub fn press(tab: BrowserTab, way: Str) {
 
 pub fn sit_out_the_ride(tab: BrowserTab) {
   tab.set_frame_rate(4)
-  while tab.count(css(".map")) == 0 { wait(1s) }
+  while not is_at_map(tab) { wait(1s) }
 }
 
 // Presses one of the closing screen's buttons, once it has woken.

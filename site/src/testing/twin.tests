@@ -6,16 +6,25 @@ import ../rules/nights { Night, staircases_of }
 import ../rules/ride { Ride }
 import ../rules/staircases { Classic, Staircase }
 import ./saved { save_idle_night }
-import ./tabs { at_first_station, keep_tapping, sit_out_the_ride }
+import ./screen { is_at_map }
 
 // A ride that a test plays in step with the page's, to know what the page should be showing.
-pub type Twin { pub readonly tab: BrowserTab, pub readonly ride: Ride, page_clock: Int = 0 }
+pub type Twin {
+  pub readonly tab: BrowserTab,
+  pub readonly ride: Ride,
+  conductor: Conductor = Conductor(),
+  page_clock: Int = 0,
+}
 
-// Starts a staircase from the menu.
-pub fn Twin.new(tab: BrowserTab, classic: Classic) -> Twin {
+// Starts a staircase from the menu. If it's conducted, that's after watching for `watching_ticks`.
+pub fn Twin.new(tab: BrowserTab, classic: Classic, watching_ticks: Int = 100) -> Twin {
   tab.set_frame_rate(4)
   tab.click(css(".departure", showing: classic.title))
-  Twin { tab, ride: Ride(classic.staircase()) }
+  Twin {
+    tab,
+    ride: Ride(classic.staircase()),
+    conductor: Conductor(watching_ticks: watching_ticks),
+  }
 }
 
 // Follows a staircase that the page has just started.
@@ -67,50 +76,42 @@ pub fn Twin.wait_until(edit self, stop: Int, ticks: Int) {
   @let_page_catch_up()
 }
 
-// Plays to the end of the ride, and taps whenever the doors are open and `taps_now` says so.
-pub fn Twin.play_on(edit self, taps_now: fn(Ride) -> Bool) {
-  while @ride.phase != :ended {
-    if taps_now(@ride) and @ride.phase == :calling { @squeeze() }
-    @tick()
+// Once the castle is at this stop, taps after each gap of this many ticks, until it has made this
+// many taps or the doors have closed.
+pub fn Twin.tap_steadily(edit self, stop: Int, gap: Int, taps: Int = Int.max_value()) {
+  @wait_until(stop, 0)
+  for _ in 0..taps {
+    @wait_ticks(gap)
+    if @ride.phase != :calling { return }
+    @squeeze()
   }
 }
 
-// Starts a staircase from the menu, and presses Space whenever the conductor would.
-pub fn play_well(tab: BrowserTab, classic: Classic) {
-  var twin = Twin(tab, classic), conductor = Conductor()
-  twin.play_on(ride => conductor.taps_now(ride))
-}
-
-// Lemon is flung at Lantern Junction, and Raspberry at Last Orders. The other stops go well.
-pub fn play_midnight_with_mishaps(tab: BrowserTab) -> Twin {
-  var twin = Twin(tab, :midnight), conductor = Conductor()
-  twin.play_on(ride => {
-    is_on_beat = conductor.taps_now(ride)
-    match ride.stop {
-      0 => ride.phase_ticks % Line.lemon.period == 0
-      3 => ride.phase_ticks % Line.raspberry.period == 0
-      else => is_on_beat
+// Presses Space whenever the conductor would, until `is_done`. At a stop that has a line in
+// `mishaps`, it keeps that line's tempo instead.
+pub fn Twin.conduct_until(edit self, is_done: fn(Ride) -> Bool, mishaps: [Line?] = []) {
+  while not is_done(@ride) {
+    var is_tapping = @conductor.taps_now(@ride)
+    if mishaps.get(@ride.stop) is some(some(line)) {
+      is_tapping = @ride.phase == :calling and @ride.phase_ticks % line.period == 0
     }
-  })
 
-  twin
+    if is_tapping { @squeeze() }
+    @tick()
+  }
+
+  @let_page_catch_up()
 }
 
-// Taps as the conductor would, to the end of the ride, and waits for the map.
-pub fn Twin.conduct(edit self, watching_ticks: Int = 100) {
-  var conductor = Conductor(watching_ticks: watching_ticks)
-  @play_on(ride => conductor.taps_now(ride))
-  sit_out_the_ride(@tab)
+// Conducts the rest of the ride, and leaves the page at the first moment of its closing screen.
+pub fn Twin.conduct(edit self, mishaps: [Line?] = []) {
+  @conduct_until(ride => ride.phase == :ended, mishaps: mishaps)
+  expect is_at_map(@tab)
 }
 
-// Sends all of Lemon to the airport, and then gets Raspberry home, and leaves Blueberry aboard.
-pub fn after_a_mixed_ride() -> BrowserTab {
-  tab = at_first_station(frame_rate: 4)
-  keep_tapping(tab, 6, 860ms)
-
-  // The next landing comes 34.3 seconds after the first.
-  wait(34300ms - 860ms * 6)
-  keep_tapping(tab, 6, 1320ms)
-  sit_out_the_ride(tab)
-  tab
+// Leaves the page at that moment too, with no more taps.
+pub fn Twin.sit_out(edit self) {
+  while @ride.phase != :ended { @tick() }
+  @let_page_catch_up()
+  expect is_at_map(@tab)
 }

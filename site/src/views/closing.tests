@@ -7,10 +7,11 @@ import ../rules/ride { Ride }
 import ../rules/staircases { Classic }
 import ../testing/canvas { on_map }
 import ../testing/colors { is_color, shirt_colors, terminus_colors }
+import ../testing/mishaps { midnight_with_mishaps, trifle_with_mishaps }
 import ../testing/rides { awkward_maps }
-import ../testing/screen { figures, times }
+import ../testing/screen { figures, is_at_map, times }
 import ../testing/tabs { sit_out_the_ride, small_tab }
-import ../testing/twin { Twin, after_a_mixed_ride, play_midnight_with_mishaps, play_well }
+import ../testing/twin { Twin }
 import ../testing/windows { is_in_window, window_sizes }
 
 with test_tabs
@@ -25,7 +26,7 @@ fn costume_at(tab: BrowserTab, x: F64, y: F64) -> Text {
 
 test "the closing map and its list show where each rider really ended up" {
   set_time_limit(3m)
-  tab = after_a_mixed_ride()
+  tab = trifle_with_mishaps(open_tab("/")).tab
   wait(4s)
   expect tab.texts(css("h1")) == ["A cold night in the Fridge"]
   expect tab.is_visible(role(:img, "0 of 3 stars"))
@@ -96,8 +97,7 @@ fn expect_network(tab: BrowserTab, ride: Ride) {
 test "after mishaps at interchanges, the map has every rider at all five termini and the Fridge" {
   set_time_limit(5m)
   tab = open_tab("/")
-  twin = play_midnight_with_mishaps(tab)
-  sit_out_the_ride(tab)
+  twin = midnight_with_mishaps(tab)
   wait(4s)
   ride = twin.ride
   expect_network(tab, ride)
@@ -136,8 +136,7 @@ test "on the middle three staircases, a perfect ride's map has every rider at ho
   ]
   (classic, crowds) = riders_by_line[each(0..3)]
   tab = open_tab("/")
-  play_well(tab, classic)
-  sit_out_the_ride(tab)
+  Twin(tab, classic).conduct()
   wait(4s)
   ride = Ride(classic.staircase())
   expect_network(tab, ride)
@@ -224,7 +223,7 @@ fn expect_traceable_lines(tab: BrowserTab, ride: Ride) {
 
 test "a stray tap doesn't skip the map, and a later one goes on to the next staircase" {
   set_time_limit(3m)
-  tab = after_a_mixed_ride()
+  tab = trifle_with_mishaps(open_tab("/")).tab
   tab.press("space")
   expect tab.is_visible("Ride again")
   wait(2s)
@@ -236,8 +235,7 @@ test "a stray tap doesn't skip the map, and a later one goes on to the next stai
 fn after_a_perfect_ride(width: Int, height: Int) -> BrowserTab {
   tab = open_tab("/")
   tab.resize(width, height)
-  play_well(tab, :trifle)
-  sit_out_the_ride(tab)
+  Twin(tab, :trifle).conduct()
   tab
 }
 
@@ -273,14 +271,13 @@ test "a finger that's still tapping the stage doesn't skip the map" {
   set_time_limit(3m)
   tab = after_a_perfect_ride(740, 360)
   touch(tab, 440.0, 150.0)
-  expect tab.count(css(".map")) == 1
+  expect is_at_map(tab)
 }
 
 test "no press of any kind leaves the map in its first second and a half" {
   set_time_limit(3m)
   tab = open_tab("/")
-  play_well(tab, :trifle)
-  while tab.count(css(".map")) == 0 { wait(250ms) }
+  Twin(tab, :trifle).conduct()
   for _ in 0..2 {
     for box in tab.bounding_boxes(css("button")) {
       (x, y) = (box.x + box.width / 2.0, box.y + box.height / 2.0)
@@ -289,7 +286,7 @@ test "no press of any kind leaves the map in its first second and a half" {
       tab.pointer_up()
       touch(tab, x, y)
       for key in ["tab", "space", "enter"] { tab.press(key) }
-      expect tab.count(css(".map")) == 1
+      expect is_at_map(tab)
     }
 
     wait(1500ms)

@@ -1,7 +1,7 @@
 import test_tabs { BrowserTab, css, open_blank_tab, open_tab, role, wait }
 import ../testing/screen { closing_buttons, figures, records_on_menu, times }
 import ../testing/tabs { leave_map, sit_out_the_ride }
-import ../testing/twin { play_well }
+import ../testing/twin { Twin }
 
 with test_tabs
 
@@ -15,8 +15,7 @@ fn with_records(saved: Str) -> BrowserTab {
 test "the hardest staircase can be won, and its record outlasts a worse ride and a reload" {
   set_time_limit(5m)
   tab = open_tab("/")
-  play_well(tab, :midnight)
-  sit_out_the_ride(tab)
+  Twin(tab, :midnight).conduct()
   expect tab.is_visible("Everybody home!") and tab.is_visible(role(:img, "3 of 3 stars"))
   expect figures(tab) == ["100 of 100", "0", "0"]
   won_in = times(tab)[1]

@@ -1,5 +1,4 @@
 import test_tabs { BrowserTab, css, open_tab }
-import ../rules/conductor { Conductor }
 import ../rules/nights { staircases_of }
 import ../testing/saved { save_idle_night }
 import ../testing/screen { night_on_board }
@@ -43,15 +42,8 @@ test "in any window, a night's board fits too, with the night's name on it" {
 }
 
 fn expect_board_to_fit(take twin: Twin) {
-  var conductor = Conductor()
-  last_stop = twin.ride.stations.size - 1
-  while twin.ride.stop <= last_stop {
-    if conductor.taps_now(twin.ride) { twin.squeeze() }
-    twin.tick()
-    has_just_closed = twin.ride.phase == :leaving and twin.ride.phase_ticks == 0
-    if has_just_closed and [0, last_stop].has(twin.ride.stop) {
-      twin.let_page_catch_up()
-      expect_everything_to_fit(twin.tab)
-    }
+  for stop in [0, twin.ride.stations.size - 1] {
+    twin.conduct_until(ride => ride.stop == stop and ride.phase == :leaving)
+    expect_everything_to_fit(twin.tab)
   }
 }
