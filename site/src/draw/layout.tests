@@ -1,6 +1,6 @@
 import ../rules/conductor { Conductor }
 import ../rules/staircases { Classic }
-import ../testing/rides { every_castle }
+import ../testing/rides { after_landing, every_castle }
 import ./point { along }
 
 test "a slower tower is a taller one" {
@@ -23,8 +23,7 @@ test "a lollipop moves the way that its tower leans, and even an idle sway moves
 }
 
 test "left alone, every tower is drawn on a sine wave of its own period, between ticks too" {
-  var ride = Ride(Classic.midnight.staircase())
-  while ride.phase != :calling { ride.tick() }
+  var ride = after_landing(Classic.midnight.staircase())
   expect ride.castle.towers.map(it => it.line) == Line.all
   for tick in 0..300 {
     for tower in ride.castle.towers {
@@ -40,8 +39,7 @@ test "left alone, every tower is drawn on a sine wave of its own period, between
 
 test "through a run-up and past its end, every tower is drawn on one unbroken sine wave" {
   paused_at = each(0, 1, 137, 1000)
-  var ride = Ride(Classic.midnight.staircase())
-  while ride.phase != :calling or ride.phase_ticks < paused_at { ride.tick() }
+  var ride = after_landing(Classic.midnight.staircase(), ticks: paused_at)
   ride.carry_on()
   for tick in paused_at - 300..paused_at + 100 {
     for tower in ride.shown_towers() {
@@ -58,8 +56,7 @@ test "through a run-up and past its end, every tower is drawn on one unbroken si
 test "whatever taps came before, a run-up keeps each swing's width and ends with no skip" (
   gaps: [u8; 6],
 ) {
-  var ride = Ride(Classic.midnight.staircase())
-  while ride.phase != :calling { ride.tick() }
+  var ride = after_landing(Classic.midnight.staircase())
   for gap in gaps {
     for _ in 0..gap { ride.tick() }
     ride.squeeze()
@@ -80,8 +77,7 @@ test "whatever taps came before, a run-up keeps each swing's width and ends with
 }
 
 test "a castle that was paused in the splat of its landing doesn't shudder in the run-up" {
-  var ride = Ride(Classic.trifle.staircase())
-  while ride.phase != :calling or ride.phase_ticks < 3 { ride.tick() }
+  var ride = after_landing(Classic.trifle.staircase(), ticks: 3)
   paused = Frame { ride }.castle_pose()
   ride.carry_on()
   for _ in 0..300 {

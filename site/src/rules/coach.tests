@@ -1,14 +1,11 @@
 import random
+import ../testing/rides { after_landing }
 import ./conductor { Conductor }
 import ./nights { staircases_of }
 import ./staircases { Classic }
 
-fn after_landing(ticks: Int, classic: Classic = :trifle) -> Ride {
-  var ride = Ride(classic.staircase())
-  while ride.phase != :calling { ride.tick() }
-  for _ in 0..ticks { ride.tick() }
-  ride
-}
+const trifle = Classic.trifle.staircase()
+const midnight = Classic.midnight.staircase()
 
 test "a tap is judged by where Blueberry is in its sway of 106 ticks" {
   (ticks, verdict) = each(
@@ -18,18 +15,18 @@ test "a tap is judged by where Blueberry is in its sway of 106 ticks" {
     (122, Verdict.late),
     (53, Verdict.against),
   )
-  expect judge_tap(after_landing(ticks)) == (Line.blueberry, verdict)
+  expect judge_tap(after_landing(trifle, ticks: ticks)) == (Line.blueberry, verdict)
 }
 
 test "at an interchange, a tap counts for the tower that it suits" {
-  expect judge_tap(after_landing(72, classic: :midnight)) == (Line.grape, Verdict.on_beat)
-  expect judge_tap(after_landing(106, classic: :midnight)) == (Line.blueberry, Verdict.on_beat)
+  expect judge_tap(after_landing(midnight, ticks: 72)) == (Line.grape, Verdict.on_beat)
+  expect judge_tap(after_landing(midnight, ticks: 106)) == (Line.blueberry, Verdict.on_beat)
 }
 
-expect judge_tap(Ride(Classic.trifle.staircase())) is none
+expect judge_tap(Ride(trifle)) is none
 
 test "the next beat comes when it was forecast, whatever taps came before" (gaps: [u8; 6]) {
-  var ride = after_landing(0)
+  var ride = after_landing(trifle)
   for gap in gaps {
     ride.squeeze()
     for _ in 0..gap { ride.tick() }
@@ -43,14 +40,14 @@ test "the next beat comes when it was forecast, whatever taps came before" (gaps
 }
 
 test "an interchange asks for both of its rhythms" {
-  expect announcement(Ride(Classic.midnight.staircase()), 0)
+  expect announcement(Ride(midnight), 0)
     == "Next stop Lantern Junction. Change for Blueberry and Grape."
-  expect announcement(after_landing(1, classic: :midnight), 0)
+  expect announcement(after_landing(midnight, ticks: 1), 0)
     == "Two rhythms at once! Tap for both Blueberry and Grape."
 }
 
 test "there's a warning before a neighbor flings anybody" {
-  var ride = after_landing(0), heard = List<Text>()
+  var ride = after_landing(trifle), heard = List<Text>()
   while ride.passengers.all(it => it.exit is none) {
     if ride.phase_ticks % 88 == 0 { ride.squeeze() }
     heard.push(announcement(ride, 0))
@@ -65,7 +62,7 @@ const blueberry_is_still = "The Blueberry tower is nearly still. Tap once to sta
 test "a tap that leaves 0.18 of a landing's swing is remarked on after a second, but not 0.47" {
   (tapped_at, share_left, is_remarked_on) = each((50, 0.18, true), (45, 0.47, false))
   usual = "Tap as the Blueberry lollipop swings through its hoop toward the bell."
-  var ride = after_landing(tapped_at)
+  var ride = after_landing(trifle, ticks: tapped_at)
   ride.squeeze()
   expect (4.0 * ride.castle.towers[1].sway.swing()).is_near(share_left, 0.005)
   for quiet_ticks in 0..100 {
@@ -77,7 +74,7 @@ test "a tap that leaves 0.18 of a landing's swing is remarked on after a second,
 }
 
 test "a tap 9 s after the landing at Lantern Junction stops both towers, and the taller is named" {
-  var ride = after_landing(900, classic: :midnight)
+  var ride = after_landing(midnight, ticks: 900)
   ride.squeeze()
   for _ in 0..100 { ride.tick() }
   expect wanted_towers(ride).map(it => it.sway.swing() < 0.02) == [true, true]
@@ -107,7 +104,7 @@ test "the conductor never leaves a tower nearly still, and his times stand" {
 }
 
 test "a station whose riders have all gone astray doesn't ask for taps" {
-  var ride = after_landing(0)
+  var ride = after_landing(trifle)
   while ride.stop == 0 {
     if ride.phase_ticks % Line.raspberry.period == 0 { ride.squeeze() }
     ride.tick()

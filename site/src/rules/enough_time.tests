@@ -1,4 +1,5 @@
 import random
+import ../testing/rides { after_landing }
 import ./conductor { Conductor }
 import ./lines { Line }
 import ./nights { staircases_of }
@@ -93,8 +94,7 @@ test "at a night's shortest wait, any line or pair of lines leaves time to watch
   lines = Line.all.filter(it => Int(it) == one or Int(it) == other)
   rest = Station { name: "The rest", lines: Line.all.filter(it => not lines.has(it)) }
   stations: List<Station> = [Station { name: "Here", lines }, rest]
-  var landed = Ride(Staircase { title: "", seconds: 17, stations })
-  while landed.phase != :calling { landed.tick() }
+  landed = after_landing(Staircase { title: "", seconds: 17, stations })
 
   for lateness in -5..=5 {
     for watching_ticks in 0..=time_to_watch {

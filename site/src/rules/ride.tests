@@ -1,11 +1,8 @@
+import ../testing/rides { after_landing, tick_until }
 import ./passengers { Tally, tally }
 import ./staircases { Classic }
 
-fn at_first_station() -> Ride {
-  var ride = Ride(Classic.trifle.staircase())
-  while ride.phase != :calling { ride.tick() }
-  ride
-}
+const trifle = Classic.trifle.staircase()
 
 // Squeezes every `gap` ticks until the doors close.
 fn tap_through_call(edit ride: Ride, gap: Int) {
@@ -20,7 +17,7 @@ fn flung(ride: Ride) -> List<Text> {
 }
 
 test "left alone, the castle waits out every station and takes everybody to the depot" {
-  var ride = Ride(Classic.trifle.staircase())
+  var ride = Ride(trifle)
   while ride.phase != :ended { ride.tick() }
   expect tally(ride.passengers) == Tally { aboard: 41 }
   expect ride.clock == 4 * (240 + 3000 + 190) + 240
@@ -28,7 +25,7 @@ test "left alone, the castle waits out every station and takes everybody to the 
 }
 
 test "tapping in time sends a tower's parties home, one on each swing, and ends the call early" {
-  var ride = at_first_station()
+  var ride = after_landing(trifle)
   tap_through_call(edit ride, 106)
   expect flung(ride)
     == ["the cabin crew: Airport", "the newlyweds: Airport", "the hen party: Airport"]
@@ -40,7 +37,7 @@ test "tapping in time sends a tower's parties home, one on each swing, and ends 
 }
 
 test "rushing the beat sends the brass band to the airport" {
-  var ride = at_first_station()
+  var ride = after_landing(trifle)
   tap_through_call(edit ride, 88)
   expect flung(ride)
     == ["the brass band: Airport", "the majorettes: Airport", "the tango club: Airport"]
@@ -48,8 +45,8 @@ test "rushing the beat sends the brass band to the airport" {
 }
 
 test "a party that misses its station stays on the roof for the next one on its line" {
-  var ride = at_first_station()
-  while ride.stop < 3 or ride.phase != :calling { ride.tick() }
+  var ride = after_landing(trifle)
+  tick_until(edit ride, 3, 0)
   expect ride.riding(:blueberry).size == 6
   expect ride.riding(:blueberry)[0].party.name == "the cabin crew"
   tap_through_call(edit ride, 106)
@@ -63,7 +60,7 @@ test "at an interchange, a party that wants neither line takes the first" {
 }
 
 test "squeezing on the stairs makes no difference at the station" (gaps: List<u8>) {
-  var ride = Ride(Classic.trifle.staircase())
+  var ride = Ride(trifle)
   for gap in gaps {
     if ride.phase == :flopping { ride.squeeze() }
     for _ in 0..gap {
@@ -71,8 +68,8 @@ test "squeezing on the stairs makes no difference at the station" (gaps: List<u8
     }
   }
 
-  while ride.phase != :calling { ride.tick() }
-  expect ride == at_first_station()
+  tick_until(edit ride, 0, 0)
+  expect ride == after_landing(trifle)
 }
 
 // Carries on, and squeezes on each of the first `ticks` ticks that follow.
@@ -85,14 +82,14 @@ fn hammer_run_up(edit ride: Ride, ticks: Int) {
   }
 }
 
-// The clock is left out, since it goes on in a run-up.
-fn standing(ride: Ride) -> (Ride, List<Text>) {
+// The clock goes on in a run-up, so it's left out, as are the times of flings.
+fn apart_from_the_clock(ride: Ride) -> (Ride, List<Text>) {
   (Ride { ..ride, clock: 0, passengers: [] }, flung(ride))
 }
 
 test "a call that's paused on every tick goes just as one that's never paused" {
   gap = each(106, 88)
-  var plain = at_first_station(), paused = at_first_station()
+  var plain = after_landing(trifle), paused = after_landing(trifle)
   while plain.phase == :calling and plain.phase_ticks < 700 {
     hammer_run_up(edit paused, plain.phase_ticks % 7)
     hammer_run_up(edit paused, 300)
@@ -103,14 +100,14 @@ test "a call that's paused on every tick goes just as one that's never paused" {
 
     plain.tick()
     paused.tick()
-    expect standing(paused) == standing(plain)
+    expect apart_from_the_clock(paused) == apart_from_the_clock(plain)
   }
 
   expect flung(paused).size == 3
 }
 
 test "there's a run-up from the tick on which the doors open to the last before they close" {
-  var ride = Ride(Classic.trifle.staircase()), with_run_up = List<Int>()
+  var ride = Ride(trifle), with_run_up = List<Int>()
   while ride.stop == 0 {
     var carried_on = copy ride
     carried_on.carry_on()

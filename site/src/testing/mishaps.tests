@@ -22,7 +22,8 @@ pub fn sloppy_ride(take twin: Twin) -> Twin {
   staircase = copy twin.ride.staircase
   mishaps = List.filled_by(staircase.stations.size, stop => {
     if stop % 2 == 0 { return none }
-    staircase.lines().first_where(it => not staircase.stations[stop].lines.has(it)) else panic("every line calls here")
+    staircase.lines().first_where(it => not staircase.stations[stop].lines.has(it))
+      else panic("every line calls here")
   })
 
   twin.conduct(mishaps: mishaps)

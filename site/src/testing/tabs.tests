@@ -9,7 +9,7 @@ pub fn small_tab(address: Str = "/", browser: Str = "tab") -> BrowserTab {
   tab
 }
 
-// Opens the first staircase, and waits for the castle to land at Custard Cross.
+// Starts Trifle Steps by the one button, and waits until just after the landing at Custard Cross.
 pub fn at_first_station(frame_rate: Int = 10) -> BrowserTab {
   tab = open_tab("/")
   tab.press("space")

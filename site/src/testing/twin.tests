@@ -5,6 +5,7 @@ import ../rules/lines { Line }
 import ../rules/nights { Night, staircases_of }
 import ../rules/ride { Ride }
 import ../rules/staircases { Classic, Staircase }
+import ./rides { tick_until }
 import ./saved { save_idle_night }
 import ./screen { is_at_map }
 
@@ -72,7 +73,7 @@ pub fn Twin.wait_ticks(edit self, ticks: Int) {
 
 // Waits, with no taps, until the castle has been at this stop for this many ticks.
 pub fn Twin.wait_until(edit self, stop: Int, ticks: Int) {
-  while @ride.stop < stop or @ride.phase != :calling or @ride.phase_ticks < ticks { @tick() }
+  tick_until(edit @ride, stop, ticks)
   @let_page_catch_up()
 }
 
