@@ -52,12 +52,41 @@ test "a tap that stops Blueberry dead is followed by a request for one more, whi
   }
 }
 
+test "the tap that restarts a nearly still tower works, whatever its verdict" {
+  set_time_limit(3m)
+  (tapped_at, verdict, share_of_landing) =
+    each((200, "Wrong way", 0.91), (230, "On the beat!", 1.16))
+  var twin = Twin(small_tab(), :trifle)
+  twin.tap_steadily(0, 50, taps: 1)
+  twin.wait_until(0, 200)
+  expect announced(twin.tab) == "The Blueberry tower is nearly still. Tap once to start it again."
+  twin.wait_until(0, tapped_at)
+  twin.squeeze()
+  expect verdict_shown(twin.tab) == verdict
+  expect (4.0 * twin.ride.castle.towers[1].sway.swing()).is_near(share_of_landing, 0.005)
+  expect announced(twin.tab)
+    == "Tap as the Blueberry lollipop swings through its hoop toward the bell."
+}
+
 test "the doors close when the countdown runs out" {
   tab = at_first_station(frame_rate: 4)
   wait(29500ms)
   expect figures(tab)[0] == "1 s"
   wait(1s)
   expect announced(tab) == "Doors closing! 10 riders missed their stop."
+}
+
+test "past the last station, the board and the line say that the castle is off to the Fridge" {
+  set_time_limit(3m)
+  var twin = Twin(small_tab(), :trifle)
+  twin.tab.resize(740, 360)
+  twin.wait_until(3, 0)
+
+  // The doors are open for 30 s, and the castle sets off 1.9 s after they close.
+  twin.wait_ticks(3000 + 190 + 100)
+  expect twin.tab.texts(css(".stop :is(p, h1)")) == ["End of the line", "The Fridge"]
+  expect figures(twin.tab)[0] == "–"
+  expect announced(twin.tab) == "End of the line! The castle is off to the Fridge."
 }
 
 test "every way of pressing gives one full squeeze" {

@@ -54,6 +54,17 @@ test "a menu that's left open moves on at midnight, but not from a night that wa
   expect on_offer(tab) == "Night 9" and on_offer(chooser) == "Night 8"
 }
 
+test "only tonight's night is called tonight's, and Tonight brings it back" {
+  set_time_limit(3m)
+  set_clock("2027-03-01T12:00:00Z")
+  (tab, offer) = (small_tab(), css(".offered > span:first-child"))
+  expect tab.texts(offer) == ["Night 60 Tonight's three staircases"]
+  tab.type("Night number", "42")
+  expect tab.texts(offer) == ["Night 42 Three staircases"]
+  tab.click("Tonight")
+  expect tab.texts(offer) == ["Night 60 Tonight's three staircases"]
+}
+
 test "a night that's typed is chosen, and any way of pressing then starts it" {
   set_time_limit(3m)
   (night, way) = each((1, "space"), (9999, "enter"), (42, "stage"), (42, "button"), (42, "away"))

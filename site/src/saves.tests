@@ -1,8 +1,8 @@
 import test_tabs { BrowserTab, css, wait }
 import ./rules/staircases { Classic }
-import ./testing/mishaps { trifle_with_mishaps }
-import ./testing/saved { save_idle_night }
-import ./testing/screen { figures, news, records_on_menu, times, verdict_shown }
+import ./testing/mishaps { trifle_at_steady_gaps, trifle_with_mishaps }
+import ./testing/saved { opened_with, save_idle_night }
+import ./testing/screen { figures, news, night_on_board, records_on_menu, times, verdict_shown }
 import ./testing/tabs { leave_map, sit_out_the_ride, small_tab }
 import ./testing/twin { Twin }
 import ./testing/windows { is_in_window, window_sizes }
@@ -48,6 +48,8 @@ test "a record from before rides were timed stays, until a ride as good gives it
   sit_out_the_ride(Twin(tab, :sundae).tab)
   expect news(tab) == ""
   expect records_after_leaving(tab) == ["★★★ 63 of 63"]
+  expect tab.stored(:local, "logbook")
+    == `{"classics":{"sundae":{"home":63}},"nights":[],"attempts":0}`
 
   Twin(tab, :sundae).conduct()
   expect news(tab) == "New record set!"
@@ -57,6 +59,45 @@ test "a record from before rides were timed stays, until a ride as good gives it
   tab.store(:local, "records", `{"most_home": {"sundae": 63, "trifle": 10}}`)
   tab.reload()
   expect records_on_menu(tab) == ["☆☆☆ 10 of 41", "★★★ 63 of 63 in 37.24 s"]
+}
+
+test "a ride on a classic is written under both keys, each in its own form" {
+  set_time_limit(5m)
+  tab = small_tab()
+  trifle_at_steady_gaps(tab, [106, 132, 86])
+  expect tab.stored(:local, "records") == `{"most_home":{"trifle":31}}`
+  expect tab.stored(:local, "logbook")
+    == `{"classics":{"trifle":{"home":31,"ticks":4991}},"nights":[],"attempts":0}`
+}
+
+// The game wrote this in January 2027.
+const two_thirds_of_night_42 = `{"classics":{},"nights":[[42,{"home":0,"ticks":29800}]],`
+  + `"latest":{"number":2,"night":42,"finishes":[`
+  + `{"riders":{"home":49,"astray":0,"aboard":0},"ticks":2751},`
+  + `{"riders":{"home":0,"astray":0,"aboard":70},"ticks":10000}]},"attempts":2}`
+
+test "a night that an earlier build saved is carried on, and beats the record saved with it" {
+  set_time_limit(5m)
+  tab = opened_with([("logbook", two_thirds_of_night_42)], address: "/?night=42")
+  tab.resize(320, 200)
+  expect tab.texts(css(".unfinished > span:first-child"))
+    == ["Carry on night 42 Third staircase next. 49 home in 127.51 s so far."]
+  tab.click(css(".unfinished"))
+  sit_out_the_ride(tab)
+  expect news(tab) == "Record beaten! It was 0 of 219 in 298.00 s."
+  leave_map(tab, "All staircases")
+  expect tab.texts(css(".offered")) == ["Night 42 Three staircases ☆☆☆ 49 of 219 in 229.51 s"]
+}
+
+test "an unreadable logbook loses no untimed record, and doesn't stop the next save" {
+  set_time_limit(5m)
+  tab = opened_with([("records", `{"most_home": {"trifle": 10}}`), ("logbook", "wibble")])
+  tab.resize(320, 200)
+  expect records_on_menu(tab) == ["☆☆☆ 10 of 41"]
+  Twin(tab, :trifle).conduct()
+  expect news(tab) == "Record beaten! It was 10 of 41." and said_of_saving(tab) == []
+  tab.reload()
+  expect records_on_menu(tab) == ["★★★ 41 of 41 in 27.31 s"]
 }
 
 const unsaved = "This ride couldn't be saved on this device."
@@ -150,6 +191,19 @@ test "a night's closing screen reports a failed save just when a reload would lo
   twin.tab.set_storage_full(true)
   twin.conduct()
   expect was_reported_lost(twin.tab, css(".offered, .unfinished")) == not is_too_late
+}
+
+test "a tab that fell behind reports its night as unsaved, even if another has saved the very same" {
+  set_time_limit(10m)
+  var twin = Twin.on_night(small_tab(), 42, 0)
+  twin.tab.set_storage_full(true)
+  twin.sit_out()
+  twin.tab.set_storage_full(false)
+  save_idle_night(twin.tab, 42, 2)
+  leave_map(twin.tab, "Next staircase")
+  expect night_on_board(twin.tab) == "Night 42, staircase 2 of 3"
+  sit_out_the_ride(twin.tab)
+  expect said_of_saving(twin.tab) == [unsaved]
 }
 
 test "in any window, word of a failed save is in view and covers nothing, wherever the focus is" {

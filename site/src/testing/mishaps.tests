@@ -10,6 +10,14 @@ pub fn trifle_with_mishaps(tab: BrowserTab) -> Twin {
   twin
 }
 
+// Taps at each gap from a landing on Trifle Steps until the doors close, and not at the later
+// stops.
+pub fn trifle_at_steady_gaps(tab: BrowserTab, gaps: [Int]) {
+  var twin = Twin(tab, :trifle)
+  for stop, gap in gaps { twin.tap_steadily(stop, gap) }
+  twin.sit_out()
+}
+
 // Lemon is flung at Lantern Junction, and Raspberry at Last Orders. The other stops go well.
 pub fn midnight_with_mishaps(tab: BrowserTab) -> Twin {
   var twin = Twin(tab, :midnight)

@@ -7,7 +7,7 @@ import ../rules/ride { Ride }
 import ../rules/staircases { Classic }
 import ../testing/canvas { on_map }
 import ../testing/colors { is_color, shirt_colors, terminus_colors }
-import ../testing/mishaps { midnight_with_mishaps, trifle_with_mishaps }
+import ../testing/mishaps { midnight_with_mishaps, trifle_at_steady_gaps, trifle_with_mishaps }
 import ../testing/rides { awkward_maps }
 import ../testing/screen { figures, is_at_map, times }
 import ../testing/tabs { sit_out_the_ride, small_tab }
@@ -157,6 +157,20 @@ fn after_an_idle_ride(classic: Classic) -> BrowserTab {
 test "with no taps, the time is the whole wait at every station, beside the conductor's" {
   set_time_limit(3m)
   expect times(after_an_idle_ride(:trifle)) == ["120.00 s", "27.31 s"]
+}
+
+test "the headline and the stars go by how many got home, and by where the rest went" {
+  set_time_limit(5m)
+  rides: List<(List<Int>, Text, Text, List<Text>, Text)> = [
+    ([106, 132, 86], "A good service, mostly", "★★☆", ["31 of 41", "0", "10"], "49.91 s"),
+    ([106, 132], "Minor wobbles on all lines", "★☆☆", ["20 of 41", "0", "21"], "74.62 s"),
+    ([86, 106, 132], "A mystery tour", "☆☆☆", ["0 of 41", "31", "10"], "60.02 s"),
+  ]
+  (gaps, heading, rating, riders, time) = rides[each(0..3)]
+  tab = small_tab()
+  trifle_at_steady_gaps(tab, gaps)
+  expect tab.texts(css("h1, .rating")) == [heading, rating]
+  expect figures(tab) == riders and times(tab)[0] == time
 }
 
 test "on the last two staircases, the ways that cross the most lines show every bend" {

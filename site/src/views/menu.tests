@@ -1,16 +1,10 @@
-import test_tabs { BrowserTab, css, open_blank_tab, open_tab, role, wait }
+import test_tabs { css, open_tab, role, wait }
+import ../testing/saved { opened_with }
 import ../testing/screen { closing_buttons, figures, records_on_menu, times }
 import ../testing/tabs { leave_map, sit_out_the_ride }
 import ../testing/twin { Twin }
 
 with test_tabs
-
-fn with_records(saved: Str) -> BrowserTab {
-  tab = open_blank_tab()
-  tab.store(:local, "records", saved)
-  tab.visit("/")
-  tab
-}
 
 test "the hardest staircase can be won, and its record outlasts a worse ride and a reload" {
   set_time_limit(5m)
@@ -30,14 +24,14 @@ test "the hardest staircase can be won, and its record outlasts a worse ride and
 }
 
 test "the one button starts the first staircase that isn't yet perfect" {
-  tab = with_records(`{"most_home": {"trifle": 41, "sundae": 42}}`)
+  tab = opened_with([("records", `{"most_home": {"trifle": 41, "sundae": 42}}`)])
   expect records_on_menu(tab) == ["★★★ 41 of 41", "★★☆ 42 of 63"]
   tab.press("space")
   expect tab.texts(css("h1")) == ["Sprinkle Hill"]
 }
 
 test "records that can't be read don't stop the game" {
-  tab = with_records("wibble")
+  tab = opened_with([("records", "wibble")])
   tab.click(css(".stage"))
   expect tab.texts(css("h1")) == ["Custard Cross"]
 }
@@ -73,7 +67,7 @@ test "clicking about at random breaks nothing" {
 }
 
 test "a saved record that's absurdly high doesn't break its staircase's button" {
-  tab = with_records(`{"most_home": {"trifle": 4611686018427387904}}`)
+  tab = opened_with([("records", `{"most_home": {"trifle": 4611686018427387904}}`)])
   tab.click(css(".departure", showing: "Trifle Steps"))
   expect tab.texts(css("h1")) == ["Custard Cross"]
 }
