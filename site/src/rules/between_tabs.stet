@@ -3,11 +3,11 @@
 import ./attempt { Attempt, Finish }
 import ./logbook { Logbook }
 import ./nights { Night }
-import ./records { Record, Records }
+import ./records { Record }
 import ./staircases { Classic }
 
-// All that a tab can do to the logbook.
-pub type Deed = hand_in(Attempt, Finish) | give_up(Attempt) | note(Classic, Record, Records)
+// All that a tab can do to the logbook. A ride on a classic may make two notes.
+pub type Deed = hand_in(Attempt, Finish) | give_up(Attempt) | note(Classic, Record)
 
 type Effect = saved_a_staircase | gave_up_a_night | neither
 
@@ -54,7 +54,7 @@ fn carry_out(edit logbook: Logbook, deed: Deed) -> Effect {
       logbook.give_up(attempt)
       if was_unfinished and logbook.unfinished() is none { return :gave_up_a_night }
     }
-    :note(classic, record, untimed) => _ = logbook.note(classic, record, untimed)
+    :note(classic, record) => _ = logbook.note(classic, record)
   }
 
   :neither

@@ -1,9 +1,8 @@
-// The player's timed records, and the latest night. They're saved apart from `Records`, since a tab
-// that's still running the game from before rides were timed would drop them from there.
+// What the game saves: the player's records, and the latest night.
 import json { Json }
 import ./attempt { Attempt, Finish }
 import ./nights { Night }
-import ./records { News, Record, Records, better_of, is_as_good, news_of }
+import ./records { News, Record, better_of, is_as_good, news_of }
 import ./staircases { Classic }
 
 // `latest` stays once it's finished, so that a tab that was too late can show how it went.
@@ -17,33 +16,26 @@ pub data Logbook {
 
 pub Logbook is Json
 
-pub fn Logbook.best(self, classic: Classic, untimed: Records) -> Record? {
-  // It's the better of the two that are saved, so a record from before rides were timed stays.
-  spec timed = @classics.get(classic.name)
-  spec earlier = untimed.best(classic).map(home => Record { home })
-  claim is_as_good(result, timed) and is_as_good(result, earlier)
-  claim result == timed or result == earlier
+pub fn Logbook.best(self, classic: Classic) -> Record? { @classics.get(classic.name) }
 
-  home = untimed.best(classic) else return @classics.get(classic.name)
-  better_of(@classics.get(classic.name), Record { home })
-}
-
-pub fn Logbook.note(edit self, classic: Classic, ride: Record, untimed: Records) -> News? {
-  spec before = (old self).best(classic, untimed)
-  claim @best(classic, untimed) == if is_as_good(before, ride) { before } else { some(ride) }
+pub fn Logbook.note(edit self, classic: Classic, ride: Record) -> News? {
+  spec before = (old self).best(classic)
+  claim @best(classic) == if is_as_good(before, ride) { before } else { some(ride) }
   claim result == news_of(before, ride)
+  claim is_only_improved_on(classic, self, old self)
 
-  // No record is lost or made worse, and no other is touched.
-  claim every name, record in old @classics { is_as_good(@classics.get(name), record) }
-  claim every other: Classic {
-    other == classic or @classics.get(other.name) == (old @classics).get(other.name)
-  }
-
-  claim identical(self, Logbook { ..old self, classics: @classics })
-
-  held = @best(classic, untimed)
+  held = @best(classic)
   @classics[classic.name] = better_of(held, ride)
   news_of(held, ride)
+}
+
+// Whether no record has been lost or made worse, and nothing but this classic's has been touched.
+pub spec fn is_only_improved_on(classic: Classic, logbook: Logbook, before: Logbook) -> Bool {
+  identical(logbook, Logbook { ..before, classics: logbook.classics })
+    and every name, record in before.classics { is_as_good(logbook.classics.get(name), record) }
+    and every other: Classic {
+      other == classic or logbook.classics.get(other.name) == before.classics.get(other.name)
+    }
 }
 
 pub fn Logbook.unfinished(self) -> Attempt? {
