@@ -50,7 +50,7 @@ view Page() {
     match game.screen {
       :menu => <Menu/>
       :riding | :paused => <Riding/>
-      :closing => <Closing/>
+      :closing(ending) => <Closing ending={ending}/>
     }
     <dialog.ConfirmDialog/>
   </main>

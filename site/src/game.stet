@@ -1,11 +1,10 @@
 // The ride that's under way, and the clock that drives it.
-import ./rules/attempt { Attempt, Finish }
 import ./rules/coach { Verdict, judge_tap }
 import ./rules/conductor { Conductor }
-import ./rules/logbook { Ruling }
+import ./rules/ending { Ending }
 import ./rules/passengers { tally }
-import ./rules/records { News }
 import ./rules/ride { Ride }
+import ./rules/service { Service }
 import ./rules/staircases { Classic }
 import ./rules/sway { ticks_per_second }
 import ./saves
@@ -18,10 +17,7 @@ const demonstration = Classic.parfait.staircase()
 // After a stall the ride picks up where it was, so that a slow device costs no time at a station.
 const longest_gap_ms = 300.0
 
-pub type Screen = menu | riding | paused | closing
-
-// A night's ride is on the staircase that comes next in its attempt.
-pub type Service = classic(Classic) | night(Attempt)
+pub type Screen = menu | riding | paused | closing(Ending)
 
 pub var screen = Screen.menu
 
@@ -30,19 +26,6 @@ pub var service = Service.classic(:trifle)
 pub var current = Ride(demonstration)
 var conductor = Conductor()
 pub live score = tally(@current.passengers)
-
-// What the latest finished ride did for its record, and for its night if it had one.
-pub var news: News? = none
-pub var ruling: Ruling? = none
-
-// Whether that record or night couldn't be saved.
-pub var is_unsaved = false
-
-// That ride's night as it then stood.
-pub live standing: Attempt? = match @ruling {
-  some(:counted(attempt, _)) | some(:too_late(attempt)) => attempt
-  some(:displaced) | none => none
-}
 
 // The part of a tick that has passed since the last whole one.
 pub var spare = 0.0
@@ -60,11 +43,7 @@ pub live quiet_ticks = @current.clock - @squeezed_at
 
 pub fn start(chosen: Service) {
   @service = chosen
-  @current = Ride(match chosen {
-    :classic(classic) => classic.staircase()
-    :night(attempt) => attempt.next_staircase()
-  })
-
+  @current = Ride(chosen.staircase())
   @spare = 0.0
   @verdict = none
   @squeezed_at = 0
@@ -141,19 +120,6 @@ fn tick() {
 }
 
 fn finish() {
-  @screen = :closing
   band.stop_hums()
-  ride = Finish { riders: @score, ticks: @current.open_ticks }
-  match @service {
-    :classic(classic) => {
-      @ruling = none
-      @news = saves.note(classic, ride.record())
-      @is_unsaved = saves.lacks(classic, ride.record())
-    }
-    :night(attempt) => {
-      @ruling = saves.hand_in(attempt, ride)
-      @news = if @ruling is some(:counted(_, earned)) { earned } else { none }
-      @is_unsaved = @ruling is some(:counted(_, _)) and saves.has_failed
-    }
-  }
+  @screen = :closing(saves.enter(@service, @current))
 }

@@ -1,10 +1,11 @@
 // The closing map, with a list of where each party ended up.
 import fields
 import extra/data_table
-import ../game
 import ../rules/conductor { conductor_time }
+import ../rules/ending { Ending }
 import ../rules/outcome { destination_of, headline, in_seconds, stars }
 import ../rules/passengers { Passenger }
+import ../rules/ride { Ride }
 import ../rules/staircases { Station }
 import ./figures { Riders, Times }
 import ./onward { Onward }
@@ -25,58 +26,58 @@ fn journey(passenger: Passenger, stations: [Station]) -> Journey {
   }
 }
 
-pub view Closing() {
+pub view Closing(ending: Ending) {
   // This takes a whole ride to work out, so it's done just once.
-  var conductor_ticks = conductor_time(game.current.staircase)
+  var conductor_ticks = conductor_time(ending.ride.staircase)
+
+  live riders = ending.riders()
 
   <div class="closing">
     <Picture class="map" subject={:closing_map}/>
     <div class="side-panel">
-      if game.is_unsaved {
+      if ending.is_unsaved {
         <p class="unsaved" role="alert">"This ride couldn't be saved on this device."</p>
       }
       <section>
         <header>
-          <hgroup><p>{game.current.staircase.title}</p><h1>{headline(game.score)}</h1></hgroup>
-          <Rating stars={stars(game.score.home, game.score.total())}/>
+          <hgroup><p>{ending.ride.staircase.title}</p><h1>{headline(@riders)}</h1></hgroup>
+          <Rating stars={stars(@riders.home, @riders.total())}/>
         </header>
-        <Riders riders={game.score}/>
-        <Times ticks={game.current.open_ticks} conductor_ticks={@conductor_ticks}/>
-        if game.standing is some(attempt) { <NightStanding attempt={attempt}/> }
-        <Notice/>
-        <Onward/>
-        <Journeys/>
+        <Riders riders={@riders}/>
+        <Times ticks={ending.ride.open_ticks} conductor_ticks={@conductor_ticks}/>
+        if ending.night() is some(attempt) { <NightStanding attempt={attempt}/> }
+        <Notice ending={ending}/>
+        <Onward ending={ending}/>
+        <Journeys ride={ending.ride}/>
       </section>
     </div>
   </div>
 }
 
-view Notice() {
-  match (game.ruling, game.news) {
-    (some(:too_late(_)), _) => <p class="news astray">
+view Notice(ending: Ending) {
+  match (ending.entry, ending.news()) {
+    (:night(:too_late(_)), _) => <p class="news astray">
       "This ride didn't count. Another tab finished this staircase first."
     </p>
-    (some(:displaced), _) => <p class="news astray">
+    (:night(:displaced), _) => <p class="news astray">
       "This ride didn't count. Another tab has started a night in this one's place."
     </p>
     (_, some(:set)) => <p class="news">"New record set!"</p>
     (_, some(:beaten(record))) => {
-      riders = game.standing?.total().riders else game.score
       time = record.ticks.map(ticks => " in {in_seconds(ticks)}") else ""
-      <p class="news">"Record beaten! It was {record.home} of {riders.total()}{time}."</p>
+      <p class="news">"Record beaten! It was {record.home} of {ending.riders_at_stake()}{time}."</p>
     }
     (_, none) => {}
   }
 }
 
-view Journeys() {
+view Journeys(ride: Ride) {
   // One page holds every party of the longest staircase.
   var query = data_table.Query { page_size: 50 }
 
   // Mishaps make the best reading, so they come first.
-  live passengers =
-    game.current.passengers.sorted_by(it => (it.fate() == :home, it.fate() == :aboard))
-  live journeys = @passengers.map(it => journey(it, game.current.stations))
+  live passengers = ride.passengers.sorted_by(it => (it.fate() == :home, it.fate() == :aboard))
+  live journeys = @passengers.map(it => journey(it, ride.stations))
   live columns = [data_table.column("party", "Party"), data_table.column("ended_up", "Ended up")]
   live table =
     data_table.table(@journeys, it => it.party, @columns, @query, on.query: @query = value)
