@@ -7,6 +7,7 @@ import ../draw/stage { draw_stage }
 import ../draw/words { proofread }
 import ../frames { Frames }
 import ../game
+import ../ride_clock
 
 pub table Subject | description: Str {
   stage           | "The jelly castle on its staircase"
@@ -17,7 +18,7 @@ pub table Subject | description: Str {
 fn animate(canvas: HTMLCanvasElement, subject: Subject) {
   pen = canvas.get_context("2d") else return
   loop {
-    frame = Frame { ride: game.current, spare: game.spare }
+    frame = Frame { ride: game.current, spare: ride_clock.spare }
     proofread(subject.name, () => match subject {
       :stage => draw_stage(pen, frame)
       :beats => draw_beats(pen, frame)

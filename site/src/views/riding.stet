@@ -19,12 +19,14 @@ fn ignore_repeat(event: KeyEvent) {
 }
 
 pub view Riding() {
+  live quiet_ticks = game.last_tap.ticks_ago(game.current)
+
   <div class="riding" on.keydown={ignore_repeat(event)}>
     <Board/>
     <div class="playfield" on.pointerdown={press(event)}>
       <Picture class="stage" subject={:stage}/>
       if game.screen == :riding and game.current.is_in_run_up() { <Count/> }
-      <p class="announcement" role="status">{announcement(game.current, game.quiet_ticks)}</p>
+      <p class="announcement" role="status">{announcement(game.current, @quiet_ticks)}</p>
       <div class="controls">
         <Picture class="beats" subject={:beats}/>
         <SqueezeButton/>
@@ -96,13 +98,15 @@ view LineTag(line: Line) {
 
 // A pointer has already squeezed by the time that it clicks, so only a click without one counts.
 view SqueezeButton() {
+  live verdict = game.last_tap.verdict_to_show(game.current)
+
   <button
-    class="squeeze verdict-{game.verdict?.name else "none"}"
+    class="squeeze verdict-{@verdict?.name else "none"}"
     aria-label="Squeeze"
     autofocus
     on.click={if event.click_count == 0 { game.squeeze(event.time_stamp) }}
   >
-    {game.verdict?.words else "Squeeze"}
+    {@verdict?.words else "Squeeze"}
   </button>
 }
 

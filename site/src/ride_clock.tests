@@ -1,6 +1,7 @@
 // These put the page's frames out of step with its presses.
 import test_tabs { open_tab, wait }
 import ./frames { Frames }
+import ./rules/passengers { tally }
 import ./testing/screen { count_shown, figures, verdict_shown }
 import ./testing/tabs { at_first_station, press }
 import ./testing/twin { Twin }
