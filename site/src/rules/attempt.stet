@@ -1,6 +1,6 @@
 // One go at a night, as far as it has got.
 import json { Json }
-import ./nights { Night, staircases_of }
+import ./nights { Night, staircases_of, staircases_per_night }
 import ./passengers { Tally }
 import ./records { Record }
 import ./staircases { Staircase }
@@ -12,10 +12,12 @@ pub Finish is Json
 pub fn Finish.record(self) -> Record { Record { home: @riders.home, ticks: @ticks } }
 
 // `number` tells this go from any other that's made in the same browser, even at the same night.
-pub data Attempt { number: Int, night: Night, finishes: List<Finish> } where finishes.size <= 3
+pub data Attempt { number: Int, night: Night, finishes: List<Finish> }
+  where finishes.size <= staircases_per_night
+
 pub Attempt is Json
 
-pub fn Attempt.is_finished(self) -> Bool { @finishes.size == 3 }
+pub fn Attempt.is_finished(self) -> Bool { @finishes.size == staircases_per_night }
 
 pub fn Attempt.next_staircase(self) -> Staircase { staircases_of(@night)[@finishes.size] }
 

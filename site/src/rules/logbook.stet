@@ -1,7 +1,7 @@
 // What the game saves: the player's records, and the latest night.
 import json { Json }
 import ./attempt { Attempt, Finish }
-import ./nights { Night }
+import ./nights { Night, staircases_per_night }
 import ./records { News, Record, better_of, is_as_good, news_of }
 import ./staircases { Classic }
 
@@ -22,7 +22,7 @@ pub fn Logbook.note(edit self, classic: Classic, ride: Record) -> News? {
   spec before = (old self).best(classic)
   claim @best(classic) == if is_as_good(before, ride) { before } else { some(ride) }
   claim result == news_of(before, ride)
-  claim is_only_improved_on(classic, self, old self)
+  claim improves_only_classic(classic, self, old self)
 
   held = @best(classic)
   @classics[classic.name] = better_of(held, ride)
@@ -30,7 +30,7 @@ pub fn Logbook.note(edit self, classic: Classic, ride: Record) -> News? {
 }
 
 // Whether no record has been lost or made worse, and nothing but this classic's has been touched.
-pub spec fn is_only_improved_on(classic: Classic, logbook: Logbook, before: Logbook) -> Bool {
+pub spec fn improves_only_classic(classic: Classic, logbook: Logbook, before: Logbook) -> Bool {
   identical(logbook, Logbook { ..before, classics: logbook.classics })
     and every name, record in before.classics { is_as_good(logbook.classics.get(name), record) }
     and every other: Classic {
@@ -39,7 +39,12 @@ pub spec fn is_only_improved_on(classic: Classic, logbook: Logbook, before: Logb
 }
 
 pub fn Logbook.unfinished(self) -> Attempt? {
-  claim result == if @latest is some(kept) and kept.finishes.size < 3 { @latest } else { none }
+  claim result
+    == if @latest is some(kept) and kept.finishes.size < staircases_per_night {
+      @latest
+    } else {
+      none
+    }
 
   attempt = try @latest
   if attempt.is_finished() { none } else { attempt }
@@ -73,18 +78,7 @@ pub type Ruling = counted(Attempt, News?) | too_late(Attempt) | displaced
 pub fn Logbook.hand_in(edit self, attempt: Attempt, finish: Finish) -> Ruling {
   require not attempt.is_finished()
 
-  // A later staircase counts just if its night is as it left it. A first one counts unless a night
-  // is unfinished, or any has been begun since this ride was.
-  claim (result is :counted(_, _))
-    == if attempt.finishes.is_empty() {
-      (old self).unfinished() is none
-        and old @attempts < attempt.number
-        and not (old @latest is some(kept)
-          and kept.night == attempt.night
-          and kept.number >= attempt.number)
-    } else {
-      old @latest == attempt
-    }
+  claim (result is :counted(_, _)) == is_still_awaited(attempt, old self)
 
   // A ride that counts is added to its night once, and one that doesn't changes nothing.
   claim match result {
@@ -102,42 +96,73 @@ pub fn Logbook.hand_in(edit self, attempt: Attempt, finish: Finish) -> Ruling {
       and (now.finishes == kept.finishes or now.finishes == kept.finishes + [finish])
   }
 
-  // Only a finished night makes a record, which is its own.
+  // Only a finished night makes a record.
   spec held = (old @nights).get(attempt.night)
-  claim if result is :counted(now, news) and now.finishes.size == 3 {
+  claim if result is :counted(now, news) and now.finishes.size == staircases_per_night {
     @nights.get(attempt.night) == better_of(held, now.total().record())
       and news == news_of(held, now.total().record())
   } else {
     @nights.get(attempt.night) == held and result is not :counted(_, some(_))
   }
 
-  claim every night: Int {
-    night == attempt.night or @nights.get(night) == (old @nights).get(night)
-  }
+  claim improves_only_night(attempt.night, self, old self)
 
-  claim identical(@classics, old @classics)
+  if @refusal(attempt) is some(ruling) { return ruling }
+  number = if attempt.finishes.is_empty() { @take_number() } else { attempt.number }
+  now = Attempt { number, night: attempt.night, finishes: attempt.finishes + [finish] }
+  @latest = now
+  :counted(now, if now.is_finished() { @note_night(now) } else { none })
+}
 
-  // No record is lost or made worse.
-  claim every night, record in old @nights { is_as_good(@nights.get(night), record) }
-
-  var now = Attempt { ..attempt, finishes: attempt.finishes + [finish] }
+// Why a ride on this attempt's next staircase can't count, or none if it can.
+fn Logbook.refusal(self, attempt: Attempt) -> Ruling? {
   if attempt.finishes.is_empty() {
     if @latest is some(kept) and kept.night == attempt.night and kept.number >= attempt.number {
       return :too_late(kept)
     }
 
-    if @attempts >= attempt.number or @unfinished() is not none { return :displaced }
-    @attempts += 1
-    now.number = @attempts
-  } else {
-    kept = @latest else return :displaced
-    if kept.night != attempt.night or kept.number != attempt.number { return :displaced }
-    if kept != attempt { return :too_late(kept) }
+    return if @attempts >= attempt.number or @unfinished() is not none { :displaced } else { none }
   }
 
-  @latest = now
-  if not now.is_finished() { return :counted(now, none) }
-  (record, ride) = (@nights.get(now.night), now.total().record())
-  @nights[now.night] = better_of(record, ride)
-  :counted(now, news_of(record, ride))
+  kept = @latest else return :displaced
+  if kept.night != attempt.night or kept.number != attempt.number { return :displaced }
+  if kept != attempt { :too_late(kept) } else { none }
+}
+
+// An attempt gets its number for good as its first staircase is saved.
+fn Logbook.take_number(edit self) -> Int {
+  @attempts += 1
+  @attempts
+}
+
+fn Logbook.note_night(edit self, finished: Attempt) -> News? {
+  (held, ride) = (@nights.get(finished.night), finished.total().record())
+  @nights[finished.night] = better_of(held, ride)
+  news_of(held, ride)
+}
+
+// A later staircase is awaited just if its night is as it left it. A first one is awaited unless a
+// night is unfinished, or any has been begun since this ride was.
+spec fn is_still_awaited(attempt: Attempt, logbook: Logbook) -> Bool {
+  if not attempt.finishes.is_empty() { return logbook.latest == attempt }
+  logbook.unfinished() is none and not has_begun_a_night_since(attempt, logbook)
+}
+
+// A fresh attempt has the next number, so another has been begun once the count has reached that.
+// A kept go at the same night with that number or a later one shows so too. That adds nothing in a
+// logbook that the game wrote, but the count can be behind in one that was edited by hand.
+spec fn has_begun_a_night_since(attempt: Attempt, logbook: Logbook) -> Bool {
+  logbook.attempts >= attempt.number
+    or (logbook.latest is some(kept)
+      and kept.night == attempt.night
+      and kept.number >= attempt.number)
+}
+
+// Whether no record has been lost or made worse, and none but this night's has been touched.
+spec fn improves_only_night(night: Night, logbook: Logbook, before: Logbook) -> Bool {
+  identical(logbook.classics, before.classics)
+    and every number, record in before.nights { is_as_good(logbook.nights.get(number), record) }
+    and every other: Int {
+      other == night or logbook.nights.get(other) == before.nights.get(other)
+    }
 }

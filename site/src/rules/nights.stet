@@ -21,6 +21,11 @@ pub table Leg | title: Str | stations: Size | interchanges: Size | seconds: Int 
   third       | "Third"    | 6              | 4                  | 17
 }
 
+pub const staircases_per_night = Leg.all.size
+
+// Saved nights have this many, and the claims about them go by it.
+claim staircases_per_night == 3
+
 const station_names: List<Text> = [
   "Angel Delight", "Baker's Treat", "Banoffee Bank", "Battenberg", "Brandy Snap", "Brittle Hill",
   "Bubble Yard", "Butterscotch", "Candy Wharf", "Caramel Town", "Chiffon Lane", "Cobbler's End",
@@ -41,7 +46,7 @@ pub fn staircases_of(night: Night) -> List<Staircase> {
       stations.push(Station { name: names.pop() else panic("each station has a name"), lines })
     }
 
-    title = "Night {night}, staircase {index + 1} of {Leg.all.size}"
+    title = "Night {night}, staircase {index + 1} of {staircases_per_night}"
     staircases.push(Staircase { title, seconds: leg.seconds, stations })
   }
 

@@ -1,7 +1,7 @@
 // The old shape of save, from before rides were timed. A player may still have one, or a tab that
 // still runs that game, so it's both read and written. No other rule needs to know of it.
 import json { Json }
-import ./logbook { Logbook, is_only_improved_on }
+import ./logbook { Logbook, improves_only_classic }
 import ./records { News, Record, better_of, is_as_good, news_of }
 import ./staircases { Classic }
 
@@ -47,7 +47,7 @@ pub fn note_against_both(
   claim best_of_both(logbook, untimed, classic)
     == if is_as_good(before, ride) { before } else { some(ride) }
   claim result == news_of(before, ride)
-  claim is_only_improved_on(classic, logbook, old logbook)
+  claim improves_only_classic(classic, logbook, old logbook)
 
   if untimed.best(classic) is some(home) { _ = logbook.note(classic, Record { home }) }
   logbook.note(classic, ride)
