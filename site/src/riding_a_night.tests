@@ -41,7 +41,7 @@ const stops_of_night_42: List<List<Text>> = [
 fn ride_night_42(tab: BrowserTab, leg: Int, is_conducted: Bool) {
   expect night_on_board(tab) == "Night 42, staircase {leg + 1} of 3"
   var twin = Twin.joining(tab, staircases_of(42)[leg]), stops = List<Text>()
-  for stop in 0..twin.ride.stations.size {
+  for stop in 0..twin.ride.staircase.stations.size {
     twin.wait_until(stop, 0)
     stops.push(tab.texts(css(".stop h1, .line-tag")).join(", ").replace(" Line", ""))
     if is_conducted { twin.conduct_until(ride => ride.phase != :calling) }

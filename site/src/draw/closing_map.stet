@@ -34,7 +34,7 @@ fn draw_network(pen: Pen, ride: Ride) {
   draw_lines(pen, ride)
   track(pen, express_route(ride), 18.0, ink)
   track(pen, express_route(ride), 12.0, express_orange)
-  for index, station in ride.stations {
+  for index, station in ride.staircase.stations {
     spot = station_spot(ride, index)
     station_dot(pen, spot - at(2.0, 0.0), 9.0 + 3.0 * F64(station.lines.size))
     label(pen, station.name, spot - at(tread(ride) + 16.0, 0.0), 18.0, ink, align: :right)

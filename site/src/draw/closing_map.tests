@@ -33,7 +33,7 @@ fn read_map(take twin: Twin) -> MapWords {
   }
 
   ride = twin.ride
-  spots = List.filled_by(ride.stations.size, i => station_spot(ride, i))
+  spots = List.filled_by(ride.staircase.stations.size, i => station_spot(ride, i))
     + destinations(ride).map(place => destination_spot(ride, place))
   beside = spots.map(spot => {
     words
@@ -42,7 +42,10 @@ fn read_map(take twin: Twin) -> MapWords {
       .join(" / ")
   })
 
-  MapWords { stations: beside[..ride.stations.size], places: beside[ride.stations.size..] }
+  MapWords {
+    stations: beside[..ride.staircase.stations.size],
+    places: beside[ride.staircase.stations.size..],
+  }
 }
 
 test "after mishaps on Trifle Steps, the map names each station and counts each crowd" {
@@ -96,7 +99,7 @@ test "after a sloppy ride on a night's most awkward map, every word is true" {
 fn expect_true_words(twin: Twin) {
   (ride, map) = (twin.ride, read_map(twin))
   expect ride.passengers.any(it => it.fate() == :astray)
-  expect map.stations == ride.stations.map(it => it.name)
+  expect map.stations == ride.staircase.stations.map(it => it.name)
 
   termini = ride.staircase.lines().map(line => {
     "{line.terminus} / {count_by_hand(ride, line)} / {emblems[Int(line)]}"

@@ -17,7 +17,7 @@ const platform = at(300.0, -10.0)
 
 pub fn draw_flung_riders(pen: Pen, frame: Frame) {
   for_each_fling(pen, frame, (passenger, exit, roof, age) => {
-    route = [platform] + branch(frame.ride.stations[exit.station], exit.line)
+    route = [platform] + branch(frame.ride.staircase.stations[exit.station], exit.line)
     for member in 0..passenger.party.riders {
       draw_leaver(pen, passenger, member, roof, route, max(age - 0.1 * F64(member), 0.0))
     }

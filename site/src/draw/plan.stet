@@ -9,20 +9,20 @@ pub const map_size = at(820.0, 780.0)
 const termini_x = 545.0
 
 // Every staircase is equally wide, which leaves the lines their room however many stations it has.
-pub fn tread(ride: Ride) -> F64 { 144.0 / F64(ride.stations.size) }
+pub fn tread(ride: Ride) -> F64 { 144.0 / F64(ride.staircase.stations.size) }
 
 // Even six interchanges would leave a terminus's line room to run between each and the next.
 pub fn station_spot(ride: Ride, station: Int) -> Point {
   at(
     194.0 + tread(ride) * F64(station + 1),
-    57.0 + 400.0 * F64(station) / F64(ride.stations.size - 1),
+    57.0 + 400.0 * F64(station) / F64(ride.staircase.stations.size - 1),
   )
 }
 
 // The express turns down a step at each station, and ends at the depot.
 pub fn express_route(ride: Ride) -> List<Point> {
   var route = List<Point>()
-  for station in 0..ride.stations.size {
+  for station in 0..ride.staircase.stations.size {
     spot = station_spot(ride, station)
     route.extend([spot - at(tread(ride), 0.0), spot])
   }
@@ -33,8 +33,8 @@ pub fn express_route(ride: Ride) -> List<Point> {
 // The termini are in the order of their lines' stations, so that few lines have to cross.
 fn lines_by_row(ride: Ride) -> List<Line> {
   ride.staircase.lines().sorted_by(it => {
-    first = ride.stations.find_where(station => station.lines.has(it)) else 0
-    first + (ride.stations.find_last_where(station => station.lines.has(it)) else 0)
+    first = ride.staircase.stations.find_where(station => station.lines.has(it)) else 0
+    first + (ride.staircase.stations.find_last_where(station => station.lines.has(it)) else 0)
   })
 }
 
@@ -60,7 +60,7 @@ fn terminus_heights(ride: Ride, rows: [Line]) -> List<F64> {
   for row in 0..rows.size {
     var height = 20.0 + 680.0 * (F64(row) + 0.4) / F64(rows.size)
     if heights.last() is some(above) { height = max(height, above + row_height) }
-    for index, station in ride.stations {
+    for index, station in ride.staircase.stations {
       for line in rows[..row] {
         if not station.lines.has(line) { continue }
         level = station_spot(ride, index).y + offset_at(station, rows, line)
@@ -76,7 +76,7 @@ fn terminus_heights(ride: Ride, rows: [Line]) -> List<F64> {
 
 pub fn destination_spot(ride: Ride, place: Destination) -> Point {
   match place {
-    :depot => at(station_spot(ride, ride.stations.size - 1).x, 690.0)
+    :depot => at(station_spot(ride, ride.staircase.stations.size - 1).x, 690.0)
     :terminus(line) => {
       rows = lines_by_row(ride)
       at(termini_x, terminus_heights(ride, rows)[row_of(rows, line)])
@@ -89,7 +89,7 @@ pub fn destination_spot(ride: Ride, place: Destination) -> Point {
 pub fn line_route(ride: Ride, station: Int, line: Line) -> List<Point> {
   rows = lines_by_row(ride)
   (row, heights) = (row_of(rows, line), terminus_heights(ride, rows))
-  (here, spot) = (ride.stations[station], station_spot(ride, station))
+  (here, spot) = (ride.staircase.stations[station], station_spot(ride, station))
 
   // Two lines that both climb change sides, or one would pass under the other at its first bend.
   do_all_climb = here.lines.all(it => heights[row_of(rows, it)] < spot.y)
@@ -110,7 +110,7 @@ pub fn line_route(ride: Ride, station: Int, line: Line) -> List<Point> {
 // Every line's way from each of its stations.
 pub fn line_routes(ride: Ride) -> List<(Line, List<Point>)> {
   var routes = List<(Line, List<Point>)>()
-  for index, station in ride.stations {
+  for index, station in ride.staircase.stations {
     for line in station.lines { routes.push((line, line_route(ride, index, line))) }
   }
 

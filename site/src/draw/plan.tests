@@ -45,7 +45,7 @@ test "no rider stands on another, in a crowd of any size" {
 
 test "each line runs from its station to its own terminus" {
   ride = Ride(Classic.all[each(0..5)].staircase())
-  for index, station in ride.stations {
+  for index, station in ride.staircase.stations {
     for line in station.lines {
       route = line_route(ride, index, line)
       aside = if station.lines.size == 1 { 0.0 } else { 11.0 }
@@ -129,7 +129,7 @@ test "the classic maps have their termini evenly spaced, and their lines in orde
       == 20.0 + 680.0 * (F64(row_of(lines, line)) + 0.4) / F64(lines.size)
   }
 
-  for index, station in ride.stations {
+  for index, station in ride.staircase.stations {
     routes = station.lines.sorted_by(it => row_of(lines, it)).map(it => line_route(ride, index, it))
     expect routes[0][0].y <= routes[routes.size - 1][0].y
   }

@@ -305,8 +305,8 @@ test "at Confetti Common, the lollipops, the beads and the signs all read as the
     Line.all.map(line => lollipop_spot(line, 0.25 * (tau * 300.0 / F64(line.period)).sin()))
   expect lollipops.map(spot => stage.text_near(words, spot)) == ["R", "B", "L", "G", "M"]
   expect stage.name_board(words) == "Confetti Common"
-  expect stage.sign(words, twin.ride.stations[2], :grape) == "🔭 Observatory"
-  expect stage.sign(words, twin.ride.stations[2], :mint) == "🦒 Zoo"
+  expect stage.sign(words, twin.ride.staircase.stations[2], :grape) == "🔭 Observatory"
+  expect stage.sign(words, twin.ride.staircase.stations[2], :mint) == "🦒 Zoo"
   expect_beads(edit twin, [(:grape, "G"), (:mint, "M")])
 }
 
@@ -317,7 +317,7 @@ test "on every landing of every staircase, each letter and each sign is its own"
   var twin = Twin(open_tab("/"), Classic.all[each(0..5)])
   stage = Stage(twin.tab)
   expect stage.name_board(words_on(edit twin, :stage)) == twin.ride.staircase.title
-  for stop, station in copy twin.ride.stations {
+  for stop, station in copy twin.ride.staircase.stations {
     twin.wait_until(stop, 90)
     words = words_on(edit twin, :stage)
     expect stage.name_board(words) == station.name
@@ -400,7 +400,7 @@ test "on a castle of any size, each bell shows whose it is and whether it's want
   var twin = Twin(open_tab("/"), each(Classic.trifle, Classic.sundae, Classic.midnight))
   lines = twin.ride.staircase.lines()
   var woken = Set<Line>()
-  for stop, station in copy twin.ride.stations {
+  for stop, station in copy twin.ride.staircase.stations {
     stray = lines.first_where(it => not station.lines.has(it) and not woken.has(it))
     if stray is some(line) {
       wake(edit twin, stop, line)

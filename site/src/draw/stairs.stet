@@ -30,9 +30,9 @@ pub fn draw_stairs(pen: Pen, ride: Ride) {
   track(pen, edge, 14.0, express_orange)
   for stop in nearby {
     placed(pen, landing(stop), 0.0, 1.0, () => {
-      if ride.stations.get(stop) is some(station) { draw_station(pen, station) }
+      if ride.staircase.stations.get(stop) is some(station) { draw_station(pen, station) }
       if stop == -1 { draw_name_board(pen, ride.staircase.title) }
-      if stop == ride.stations.size { draw_depot(pen) }
+      if stop == ride.staircase.stations.size { draw_depot(pen) }
     })
   }
 }

@@ -119,13 +119,14 @@ test "taps are asked for only at open doors, and for just the towers that want t
   tempos: [(Line, u8); 6],
 ) {
   var ride = Ride(Classic.all[each(0..5)].staircase())
-  while ride.stop < ride.stations.size {
+  while ride.stop < ride.staircase.stations.size {
     (tempo, taps) = tempos[ride.stop]
     (beat, offset) = (ride.phase_ticks / tempo.period, ride.phase_ticks % tempo.period)
     if offset == 0 and beat < taps % 16 { ride.squeeze() }
     if ride.phase_ticks % 50 == 0 and announcement(ride, 0).contains("Tap") {
       words = announcement(ride, 0)
-      waiting = ride.stations[ride.stop].lines.filter(line => not ride.riding(line).is_empty())
+      waiting =
+        ride.staircase.stations[ride.stop].lines.filter(line => not ride.riding(line).is_empty())
       expect ride.phase == :calling
       expect Line.all.filter(line => words.contains(line.flavor)) == waiting
       expect words.contains("Two rhythms") == (waiting.size == 2)

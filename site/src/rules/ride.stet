@@ -20,7 +20,6 @@ pub type Phase = flopping | calling | leaving | ended
 // on, so that riders who were in the air come down.
 pub type Ride {
   pub readonly staircase: Staircase,
-  pub readonly stations: List<Station>,
   pub readonly passengers: List<Passenger>,
   pub readonly castle: Castle,
   pub readonly stop: Int = 0,
@@ -30,10 +29,9 @@ pub type Ride {
   pub readonly open_ticks: Int = 0,
   pub readonly run_up_left: Int = 0,
 }
-  claim @stations == @staircase.stations
   // There's a run-up only at open doors.
   claim @run_up_left == 0 or (@run_up_left > 0 and @phase == :calling)
-  claim every passenger in @passengers { has_true_exit(passenger, @stations) }
+  claim every passenger in @passengers { has_true_exit(passenger, @staircase.stations) }
   // No line has two towers.
   claim every later, tower in @castle.towers {
     every earlier in 0..later { @castle.towers[earlier].line != tower.line }
@@ -60,14 +58,13 @@ pub fn Ride.new(staircase: Staircase) -> Ride {
 
   Ride {
     staircase,
-    stations: staircase.stations,
     passengers: staircase.bookings().map(((party, boards_at)) => Passenger { party, boards_at }),
     castle: Castle(staircase.lines()),
   }
 }
 
 // This is none on the way to the depot.
-pub fn Ride.station(self) -> read Station? { @stations.get(@stop) }
+pub fn Ride.station(self) -> read Station? { @staircase.stations.get(@stop) }
 
 // The parties in a line's tower, starting with the one on the roof, which is the next to be flung.
 pub fn Ride.riding(self, line: Line) -> List<Passenger> {
@@ -99,7 +96,7 @@ pub fn Ride.wanted(self) -> List<Line> {
   // nor leave out one whose riders are waiting.
   claim every line: Line {
     result.has(line)
-      == (@stations.get(@stop) is some(here)
+      == (@staircase.stations.get(@stop) is some(here)
         and here.lines.has(line)
         and any passenger in @passengers {
           passenger.party.line == line and is_aboard(passenger, @stop)
@@ -221,7 +218,7 @@ pub fn Ride.tick(edit self) {
     @phase_ticks == if @phase == old @phase { old @phase_ticks + 1 } else { 0 }
   }
 
-  claim @staircase == old @staircase and @stations == old @stations
+  claim @staircase == old @staircase
 
   // The ride's time runs just while the doors are open, outside a run-up.
   claim @open_ticks == old @open_ticks + if is_call_running { 1 } else { 0 }
@@ -232,7 +229,7 @@ pub fn Ride.tick(edit self) {
   } else {
     match old @phase {
       :flopping => @stop == old @stop
-        and @phase == if @stop < @stations.size { :calling } else { :ended }
+        and @phase == if @stop < @staircase.stations.size { :calling } else { :ended }
       :calling => @stop == old @stop and @phase == :leaving
       :leaving => @stop == old @stop + 1 and @phase == :flopping
       :ended => false
@@ -281,7 +278,7 @@ fn after_carrying_on(paused: Ride, presses: [Bool]) -> Ride {
 }
 
 spec fn has_somebody_to_set_down(ride: Ride) -> Bool {
-  station = ride.stations.get(ride.stop) else return false
+  station = ride.staircase.stations.get(ride.stop) else return false
   any passenger in ride.passengers {
     is_aboard(passenger, ride.stop) and station.lines.has(passenger.party.line)
   }
@@ -329,7 +326,7 @@ fn Ride.begin_next_phase(edit self) {
 
   @phase_ticks = 0
   @phase = match @phase {
-    :flopping if @stop < @stations.size => :calling
+    :flopping if @stop < @staircase.stations.size => :calling
     :calling => :leaving
     :leaving => :flopping
     :flopping | :ended => :ended

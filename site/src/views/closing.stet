@@ -77,7 +77,7 @@ view Journeys(ride: Ride) {
 
   // Mishaps make the best reading, so they come first.
   live passengers = ride.passengers.sorted_by(it => (it.fate() == :home, it.fate() == :aboard))
-  live journeys = @passengers.map(it => journey(it, ride.stations))
+  live journeys = @passengers.map(it => journey(it, ride.staircase.stations))
   live columns = [data_table.column("party", "Party"), data_table.column("ended_up", "Ended up")]
   live table =
     data_table.table(@journeys, it => it.party, @columns, @query, on.query: @query = value)

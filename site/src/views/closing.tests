@@ -84,7 +84,7 @@ fn expect_crowd(tab: BrowserTab, ride: Ride, place: Destination, crowd: [(Int, L
 
 // Each line leaves each of its stations, and ends at a terminus, in its own color.
 fn expect_network(tab: BrowserTab, ride: Ride) {
-  for index, station in ride.stations {
+  for index, station in ride.staircase.stations {
     for line in station.lines {
       track = line_route(ride, index, line)[0] + at(18.0, 0.0)
       terminus = destination_spot(ride, :terminus(line)) - at(0.0, 25.0)
@@ -216,7 +216,7 @@ test "on a night's most awkward maps, too, a line is hidden only where it goes s
 }
 
 fn expect_traceable_lines(tab: BrowserTab, ride: Ride) {
-  for index, station in ride.stations {
+  for index, station in ride.staircase.stations {
     for line in station.lines {
       // The ends are under the station's dot and the terminus's sign.
       var route = line_route(ride, index, line)

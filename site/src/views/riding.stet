@@ -37,7 +37,7 @@ pub view Riding() {
 }
 
 view Board() {
-  live stops = game.current.stations.size
+  live stops = game.current.staircase.stations.size
   live seconds_left = game.current.ticks_left().ceil_div(ticks_per_second)
 
   <header class="board">

@@ -42,7 +42,7 @@ test "in any window, a night's board fits too, with the night's name on it" {
 }
 
 fn expect_board_to_fit(take twin: Twin) {
-  for stop in [0, twin.ride.stations.size - 1] {
+  for stop in [0, twin.ride.staircase.stations.size - 1] {
     twin.conduct_until(ride => ride.stop == stop and ride.phase == :leaving)
     expect_everything_to_fit(twin.tab)
   }
