@@ -82,7 +82,8 @@ spec fn is_aboard(passenger: Passenger, stop: Int) -> Bool {
   passenger.boards_at <= stop and passenger.exit is none
 }
 
-// Whether the party at this index is aboard, with nobody ahead of it in its tower.
+// Whether the party at this index is aboard, with nobody ahead of it in its tower. So a party on a
+// roof has boarded, and no roof has two.
 spec fn is_on_roof(passengers: [Passenger], index: Int, stop: Int) -> Bool {
   passenger = passengers.get(index) else return false
   is_aboard(passenger, stop) and every ahead in 0..index {
@@ -151,90 +152,14 @@ pub fn Ride.squeeze(edit self) {
 }
 
 pub fn Ride.tick(edit self) {
-  spec is_call_running = old @phase == :calling and old @run_up_left == 0
-
-  // A tick of a run-up only counts it down, and time alone never starts one.
-  claim if old @run_up_left > 0 {
-    identical(self, Ride { ..old self, clock: @clock, run_up_left: @run_up_left })
-  }
-
-  claim @run_up_left == max(old @run_up_left - 1, 0)
-
-  // Apart from the jolt of a landing, time alone never widens a swing.
-  claim if old @phase == :flopping and @phase == :calling {
-    has_just_landed(@castle)
-  } else {
-    is_no_wider(@castle, old @castle)
-  }
-
-  // At a station no tower is helped or held back, whether it's wanted there or not.
-  claim if is_call_running { has_swung_freely(@castle, old @castle) }
-
-  // Nobody appears, vanishes or changes their mind, and where a party got off is never rewritten.
-  claim @passengers.size == old @passengers.size
-  claim every i, before in old @passengers {
-    @passengers[i] == Passenger { ..before, exit: @passengers[i].exit }
-      and (before.exit is none or @passengers[i] == before)
-  }
-
-  // At a station, each ring of a bell flings the party on that tower's roof. Nothing else flings
-  // anybody.
-  claim every i, before in old @passengers {
-    (@passengers[i] != before)
-      == (old @phase == :calling
-        and has_rung(@castle.towers, old @castle.towers, before.party.line)
-        and is_on_roof(old @passengers, i, old @stop))
-  }
-
-  // Nobody is flung before they've boarded, and no tower flings two parties at once.
-  claim every i, before in old @passengers {
-    @passengers[i] == before or before.boards_at <= old @stop
-  }
-
-  claim every i, one in old @passengers {
-    every j, other in old @passengers {
-      @passengers[i] == one
-        or @passengers[j] == other
-        or i == j
-        or one.party.line != other.party.line
-    }
-  }
-
-  // An exit names the station that the castle was really at, and the time.
-  claim every i, before in old @passengers {
-    @passengers[i] == before
-      or (@passengers[i].exit is some(exit) and exit.station == old @stop and exit.tick == @clock)
-  }
-
-  // The doors close when the timetable's seconds are up, or once nobody aboard wants this station.
-  claim if is_call_running {
-    is_time_up = old @phase_ticks + 1 >= @staircase.seconds * ticks_per_second
-    @phase == if is_time_up or not has_somebody_to_set_down(self) { :leaving } else { :calling }
-  }
-
-  // A phase's ticks are counted from its start, and the route never changes.
-  claim @clock == old @clock + 1
-  claim if old @run_up_left == 0 {
-    @phase_ticks == if @phase == old @phase { old @phase_ticks + 1 } else { 0 }
-  }
-
-  claim @staircase == old @staircase
-
-  // The ride's time runs just while the doors are open, outside a run-up.
-  claim @open_ticks == old @open_ticks + if is_call_running { 1 } else { 0 }
-
-  // No station is skipped, and the ride ends only past the last one.
-  claim if @phase == old @phase {
-    @stop == old @stop
-  } else {
-    match old @phase {
-      :flopping => @stop == old @stop
-        and @phase == if @stop < @staircase.stations.size { :calling } else { :ended }
-      :calling => @stop == old @stop and @phase == :leaving
-      :leaving => @stop == old @stop + 1 and @phase == :flopping
-      :ended => false
-    }
-  }
+  // These are spelled out after the code, in the same order.
+  claim only_counts_down_a_run_up(self, old self)
+  claim keeps_time(self, old self)
+  claim keeps_to_the_timetable(self, old self)
+  claim sways_honestly(self, old self)
+  claim keeps_every_party(self, old self)
+  claim flings_just_at_a_bell(self, old self)
+  claim stamps_each_exit(self, old self)
 
   @clock += 1
   if @is_in_run_up() {
@@ -246,49 +171,6 @@ pub fn Ride.tick(edit self) {
   if @phase == :calling { @open_ticks += 1 }
   if @phase == :calling { @swing_towers() } else { @castle.smother() }
   if @is_phase_over() { @begin_next_phase() }
-}
-
-// On whichever ticks of a run-up the button is pressed, three seconds later the run-up is over, and
-// the player has the same wait, time, swings and riders as at the pause.
-pub proof fn run_up_costs_nothing(paused: Ride, presses: [Bool]) {
-  require paused.phase == :calling, presses.size == 3 * ticks_per_second
-
-  spec after = after_carrying_on(paused, presses)
-  claim after.run_up_left == 0 and is_as_paused(after, paused)
-}
-
-spec fn is_as_paused(ride: Ride, paused: Ride) -> Bool {
-  identical(ride, Ride { ..paused, clock: ride.clock, run_up_left: ride.run_up_left })
-}
-
-// `presses` says for each tick whether the button is pressed just before it.
-fn after_carrying_on(paused: Ride, presses: [Bool]) -> Ride {
-  require paused.phase == :calling, presses.size <= run_up_ticks
-
-  claim result.run_up_left == run_up_ticks - presses.size and is_as_paused(result, paused)
-
-  var ride = paused
-  ride.carry_on()
-  for is_pressed in presses {
-    if is_pressed { ride.squeeze() }
-    ride.tick()
-  }
-
-  ride
-}
-
-spec fn has_somebody_to_set_down(ride: Ride) -> Bool {
-  station = ride.staircase.stations.get(ride.stop) else return false
-  any passenger in ride.passengers {
-    is_aboard(passenger, ride.stop) and station.lines.has(passenger.party.line)
-  }
-}
-
-// Whether this line's tower has just reached its bell.
-spec fn has_rung(towers: [Tower], before: [Tower], line: Line) -> Bool {
-  any i, tower in towers {
-    tower.line == line and i < before.size and before[i].sway.lean < bell_lean <= tower.sway.lean
-  }
 }
 
 fn Ride.swing_towers(edit self) {
@@ -334,4 +216,125 @@ fn Ride.begin_next_phase(edit self) {
 
   if @phase == :calling { @castle.land() }
   if @phase == :flopping { @stop += 1 }
+}
+
+// A tick of a run-up only counts it down, and time alone never starts one.
+spec fn only_counts_down_a_run_up(ride: Ride, before: Ride) -> Bool {
+  ride.run_up_left == max(before.run_up_left - 1, 0)
+    and if before.run_up_left > 0 { is_as_paused(ride, before) }
+}
+
+spec fn is_as_paused(ride: Ride, paused: Ride) -> Bool {
+  identical(ride, Ride { ..paused, clock: ride.clock, run_up_left: ride.run_up_left })
+}
+
+// The clock counts every tick, and a phase's ticks are counted from its start. The ride's time runs
+// just while the doors are open, outside a run-up.
+spec fn keeps_time(ride: Ride, before: Ride) -> Bool {
+  phase_ticks = if ride.phase == before.phase { before.phase_ticks + 1 } else { 0 }
+  open_ticks = before.open_ticks + if is_call_running(before) { 1 } else { 0 }
+  ride.clock == before.clock + 1
+    and ride.open_ticks == open_ticks
+    and if before.run_up_left == 0 { ride.phase_ticks == phase_ticks }
+}
+
+spec fn is_call_running(ride: Ride) -> Bool { ride.phase == :calling and ride.run_up_left == 0 }
+
+// The route never changes, and the doors close just when the timetable's seconds are up, or once
+// nobody aboard wants this station.
+spec fn keeps_to_the_timetable(ride: Ride, before: Ride) -> Bool {
+  is_time_up = before.phase_ticks + 1 >= ride.staircase.seconds * ticks_per_second
+  ride.staircase == before.staircase
+    and skips_no_station(ride, before)
+    and if is_call_running(before) {
+      ride.phase
+        == if is_time_up or not has_somebody_to_set_down(ride) { :leaving } else { :calling }
+    }
+}
+
+// The phases come in their order at every station, and the ride ends only past the last one.
+spec fn skips_no_station(ride: Ride, before: Ride) -> Bool {
+  if ride.phase == before.phase { return ride.stop == before.stop }
+  match before.phase {
+    :flopping => ride.stop == before.stop
+      and ride.phase == if ride.stop < ride.staircase.stations.size { :calling } else { :ended }
+    :calling => ride.stop == before.stop and ride.phase == :leaving
+    :leaving => ride.stop == before.stop + 1 and ride.phase == :flopping
+    :ended => false
+  }
+}
+
+spec fn has_somebody_to_set_down(ride: Ride) -> Bool {
+  station = ride.staircase.stations.get(ride.stop) else return false
+  any passenger in ride.passengers {
+    is_aboard(passenger, ride.stop) and station.lines.has(passenger.party.line)
+  }
+}
+
+// Apart from the jolt of a landing, time alone never widens a swing. At a station no tower is
+// helped or held back, whether it's wanted there or not.
+spec fn sways_honestly(ride: Ride, before: Ride) -> Bool {
+  if before.phase == :flopping and ride.phase == :calling { return has_just_landed(ride.castle) }
+  is_no_wider(ride.castle, before.castle)
+    and if is_call_running(before) { has_swung_freely(ride.castle, before.castle) }
+}
+
+// Nobody appears, vanishes or changes their mind, and where a party got off is never rewritten.
+spec fn keeps_every_party(ride: Ride, before: Ride) -> Bool {
+  ride.passengers.size == before.passengers.size and every i, passenger in before.passengers {
+    ride.passengers[i] == Passenger { ..passenger, exit: ride.passengers[i].exit }
+      and (passenger.exit is none or ride.passengers[i] == passenger)
+  }
+}
+
+// At a station, each ring of a bell flings the party on that tower's roof. Nothing else flings
+// anybody.
+spec fn flings_just_at_a_bell(ride: Ride, before: Ride) -> Bool {
+  every i, passenger in before.passengers {
+    (ride.passengers[i] != passenger)
+      == (before.phase == :calling
+        and has_rung(ride.castle.towers, before.castle.towers, passenger.party.line)
+        and is_on_roof(before.passengers, i, before.stop))
+  }
+}
+
+// Whether this line's tower has just reached its bell.
+spec fn has_rung(towers: [Tower], before: [Tower], line: Line) -> Bool {
+  any i, tower in towers {
+    tower.line == line and i < before.size and before[i].sway.lean < bell_lean <= tower.sway.lean
+  }
+}
+
+// An exit names the station that the castle was really at, and the time.
+spec fn stamps_each_exit(ride: Ride, before: Ride) -> Bool {
+  every i, passenger in before.passengers {
+    now = ride.passengers[i]
+    now == passenger
+      or (now.exit is some(exit) and exit.station == before.stop and exit.tick == ride.clock)
+  }
+}
+
+// On whichever ticks of a run-up the button is pressed, three seconds later the run-up is over, and
+// the player has the same wait, time, swings and riders as at the pause.
+pub proof fn run_up_costs_nothing(paused: Ride, presses: [Bool]) {
+  require paused.phase == :calling, presses.size == 3 * ticks_per_second
+
+  spec after = after_carrying_on(paused, presses)
+  claim after.run_up_left == 0 and is_as_paused(after, paused)
+}
+
+// `presses` says for each tick whether the button is pressed just before it.
+fn after_carrying_on(paused: Ride, presses: [Bool]) -> Ride {
+  require paused.phase == :calling, presses.size <= run_up_ticks
+
+  claim result.run_up_left == run_up_ticks - presses.size and is_as_paused(result, paused)
+
+  var ride = paused
+  ride.carry_on()
+  for is_pressed in presses {
+    if is_pressed { ride.squeeze() }
+    ride.tick()
+  }
+
+  ride
 }
