@@ -3,8 +3,9 @@ import test_tabs { BrowserTab }
 import ../rules/lines { Line }
 import ../rules/parties { Party }
 import ../rules/staircases { Classic }
-import ../testing/canvas { Reader, emblems, is_emblem, is_showing, map_pixel, on_map, words_on }
-import ../testing/colors { is_color, shirt_colors }
+import ../testing/canvas {
+  Reader, emblems, is_emblem, is_showing, letter_on_map, map_pixel, words_on,
+}
 import ../testing/mishaps { midnight_with_mishaps, sloppy_ride, trifle_with_mishaps }
 import ../testing/rides { awkward_maps }
 import ../testing/tabs { small_tab }
@@ -141,25 +142,16 @@ fn walkers(ride: Ride) -> List<Walker> {
 // In a close file only a sliver of each shirt shows, so this looks right across it.
 fn is_in_sight(tab: BrowserTab, walker: Walker) -> Bool {
   across = List.filled_by(7, i => walker.feet + at(5.0 - 1.5 * F64(i), -8.0) * walker.scale)
-  across.any(it => is_color(on_map(tab, it), shirt_colors[Int(walker.party.line)]))
+  across.any(it => letter_on_map(tab, it, :shirt) == walker.party.line.letter())
 }
 
-// The shirt of whoever stands here. This takes three pixels, since an edge can blend to any color.
-fn shirt_over(tab: BrowserTab, feet: Point) -> Line? {
-  pixel = on_map(tab, feet - at(0.0, 6.0))
-  index = try shirt_colors.find_where(it => is_color(pixel, it))
-  is_patch =
-    [at(2.0, 6.0), at(0.0, 4.0)].all(it => is_color(on_map(tab, feet - it), shirt_colors[index]))
-  if is_patch { Line.all[index] } else { none }
-}
-
-// Watches all the tracks as the map opens, and returns each shirt that it sees, and where. Every
-// party has to be seen on its own way, and no shirt anywhere that its riders shouldn't be.
-fn watch_the_walk(take twin: Twin) -> List<(Line, Point)> {
+// Watches all the tracks as the map opens, and returns each shirt's letter, and where it was seen.
+// Every party has to be seen on its own way, and no shirt anywhere that its riders shouldn't be.
+fn watch_the_walk(take twin: Twin) -> List<(Text, Point)> {
   twin.tab.resize(1280, 800)
   tracks = line_routes(twin.ride).map(((_, route)) => route) + [express_route(twin.ride)]
   posts = tracks.flat_map(route => List.filled_by(30, i => along(route, F64(i) / 29.0)))
-  var sightings = List<(Line, Point)>(), parties_seen = Set<Text>()
+  var sightings = List<(Text, Point)>(), parties_seen = Set<Text>()
   for _ in 0..14 {
     twin.wait_ticks(18)
     expected = walkers(twin.ride)
@@ -168,8 +160,15 @@ fn watch_the_walk(take twin: Twin) -> List<(Line, Point)> {
     }
 
     for post in posts {
-      shirt = shirt_over(twin.tab, post) else continue
-      expect expected.any(it => it.party.line == shirt and it.feet.distance(post) < 13.0 * it.scale)
+      shirt = letter_on_map(twin.tab, post - at(0.0, 6.0), :shirt)
+      if shirt is "." | "?" { continue }
+
+      // A shirt takes three pixels, since an edge can blend to any color.
+      others = [post - at(2.0, 6.0), post - at(0.0, 4.0)]
+      if others.any(it => letter_on_map(twin.tab, it, :shirt) != shirt) { continue }
+      expect expected.any(
+        it => it.party.line.letter() == shirt and it.feet.distance(post) < 13.0 * it.scale
+      )
       sightings.push((shirt, post))
     }
   }
@@ -178,9 +177,9 @@ fn watch_the_walk(take twin: Twin) -> List<(Line, Point)> {
   sightings
 }
 
-fn seen_near(sightings: [(Line, Point)], spot: Point) -> List<Line> {
+fn seen_near(sightings: [(Text, Point)], spot: Point) -> List<Line> {
   Line.all.filter(
-    line => sightings.any(((shirt, post)) => shirt == line and post.distance(spot) < 30.0)
+    line => sightings.any(((shirt, post)) => shirt == line.letter() and post.distance(spot) < 30.0)
   )
 }
 

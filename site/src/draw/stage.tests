@@ -6,7 +6,7 @@ import ../rules/lines { Line }
 import ../rules/ride { Ride, flop_ticks }
 import ../rules/staircases { Classic, Station }
 import ../testing/canvas { Reader, emblems, is_emblem, is_showing, words_on }
-import ../testing/colors { is_color, terminus_colors }
+import ../testing/colors { is_color, is_painted }
 import ../testing/rides { every_castle }
 import ../testing/screen { announced, count_shown, figures, verdict_shown }
 import ../testing/tabs { at_first_station }
@@ -17,10 +17,6 @@ import ./point { Point, upward }
 import ./words { Proofreader, Word }
 
 with test_tabs, Proofreader = Reader {}
-
-fn is_blueberry(color: TestColor) -> Bool {
-  color.b > 220 and 150 < color.g < 210 and color.r < 120
-}
 
 type Stage { tab: BrowserTab, box: BoundingBox }
 
@@ -44,20 +40,25 @@ fn near_hoop(tab: BrowserTab, right: F64, up: F64) -> TestColor {
 test "the lollipop is right of its hoop after a quarter of a sway, and left after three" {
   set_time_limit(3m)
   tab = at_first_station(frame_rate: 25)
-  wait(1060ms + 265ms)
-  expect is_blueberry(near_hoop(tab, 33.0, 0.0)) and not is_blueberry(near_hoop(tab, -33.0, 0.0))
-  wait(530ms)
-  expect is_blueberry(near_hoop(tab, -33.0, 0.0)) and not is_blueberry(near_hoop(tab, 33.0, 0.0))
+  for (gap, side) in [(1060ms + 265ms, 33.0), (530ms, -33.0)] {
+    wait(gap)
+    expect is_painted(near_hoop(tab, side, 0.0), :badge, :blueberry)
+    expect not is_painted(near_hoop(tab, -side, 0.0), :badge, :blueberry)
+  }
 }
+
+// The strip's hoop lays a fifteenth of white over Blueberry's badge.
+const blueberry_in_hoop = 0x65bff6
 
 test "a bead is in the strip's hoop on the beat, with the next one a sway behind it" {
   set_time_limit(3m)
   tab = at_first_station(frame_rate: 50)
   wait(1060ms)
-  for x in [60.0, 219.0] { expect is_blueberry(tab.color_at(css(".beats"), x, 42.0)) }
+  expect is_color(tab.color_at(css(".beats"), 60.0, 42.0), blueberry_in_hoop)
+  expect is_painted(tab.color_at(css(".beats"), 219.0, 42.0), :badge, :blueberry)
   wait(265ms)
-  expect not is_blueberry(tab.color_at(css(".beats"), 60.0, 42.0))
-  expect is_blueberry(tab.color_at(css(".beats"), 180.0, 42.0))
+  expect not is_color(tab.color_at(css(".beats"), 60.0, 42.0), blueberry_in_hoop)
+  expect is_painted(tab.color_at(css(".beats"), 180.0, 42.0), :badge, :blueberry)
 }
 
 test "someone who only watches the hoop, and taps when it lights up, gets its riders home" {
@@ -85,14 +86,6 @@ table foot_and_height(line: Line) -> (F64, F64) {
   :mint      => (188.0, 94.0)
 }
 
-table badge_color(line: Line) -> Int {
-  :raspberry => 0xf65a89
-  :blueberry => 0x5abbf6
-  :lemon     => 0xf6d55a
-  :grape     => 0xb35af6
-  :mint      => 0x5af6a8
-}
-
 // Where a lollipop belongs, found by walking up its bent tower in short straight pieces.
 fn lollipop_spot(line: Line, tilt: F64) -> Point {
   (foot, height) = foot_and_height(line)
@@ -109,7 +102,7 @@ fn lollipop_spot(line: Line, tilt: F64) -> Point {
 // Whether a line's badge is centered here, to within a few pixels. Its letter hides some of it.
 fn is_badge(line: Line, center: Point, radius: F64, color_at: fn(Point) -> TestColor) -> Bool {
   rim = List.filled_by(12, i => upward(tau * F64(i) / 12.0))
-  rim.count(way => is_color(color_at(center + way * 0.75 * radius), badge_color(line))) >= 8
+  rim.count(way => is_painted(color_at(center + way * 0.75 * radius), :badge, line)) >= 8
 }
 
 test "all five lollipops sway at their own rates, whether they're wanted or not" {
@@ -148,7 +141,7 @@ test "every line gets a bell, a hoop that lights on its beat, and its own lane o
     beat = line.period * (2 + 3 * lane)
     for tick in [beat, beat + line.period / 2] {
       twin.wait_until(stop, tick)
-      expect is_color(stage.color_at(bell), badge_color(line))
+      expect is_painted(stage.color_at(bell), :badge, line)
       expect is_color(stage.color_at(hoop + at(0.0, 21.0)), 0xffffff)
       expect (stage.color_at(hoop + at(-21.0, 21.0)).g > 100) == (tick == beat)
 
@@ -231,7 +224,7 @@ test "at Confetti Common, Grape's bell can be seen while Mint's lollipop is in i
   // A whole bell covers about thirty of these spots, which are just beyond the lollipop's reach.
   corner = lollipop_spot(:grape, 1.0) + at(8.0, -28.0)
   spots = List.filled_by(180, i => corner + at(F64(i % 10), F64(i / 10)) * 4.0)
-  expect spots.count(it => is_color(stage.color_at(it), badge_color(:grape))) >= 25
+  expect spots.count(it => is_painted(stage.color_at(it), :badge, :grape)) >= 25
 }
 
 test "on an upright phone, Raspberry's lollipop doesn't swing off the stage" {
@@ -244,7 +237,7 @@ test "on an upright phone, Raspberry's lollipop doesn't swing off the stage" {
   // This is the far end of its backswing.
   twin.wait_until(1, 132 * 5 + 99)
   left_edge = List.filled_by(80, i => tab.color_at(css(".stage"), 0.0, 2.0 * F64(i)))
-  expect left_edge.count(it => is_color(it, badge_color(:raspberry))) == 0
+  expect left_edge.count(it => is_painted(it, :badge, :raspberry)) == 0
 }
 
 test "however far a tower swings, its lollipop is in the part of the stage that always shows" {
@@ -269,7 +262,7 @@ fn Stage.name_board(self, words: [Word]) -> Text { @text_near(words, at(0.0, -65
 // What's written at the end of a line's branch, where the sign has to have that line's color.
 fn Stage.sign(self, words: [Word], station: Station, line: Line) -> Text {
   end = branch(station, line)[3]
-  expect is_color(@color_at(at(end.x, 30.0 - end.y)), terminus_colors[Int(line)])
+  expect is_painted(@color_at(at(end.x, 30.0 - end.y)), :terminus, line)
   @text_near(words, at(end.x, 26.0 - end.y), reach: 50.0)
 }
 
@@ -351,7 +344,7 @@ fn bells(edit twin: Twin) -> List<Text> {
     letter = stage.text_near(words, on_bell(twin.ride, line, 0.0, 15.0))
     spots = [on_bell(twin.ride, line, 0.0, 4.5), on_bell(twin.ride, line, 9.5, 22.5)]
     inside = spots.map(it => stage.color_at(it))
-    filling = Line.all.first_where(other => inside.all(it => is_color(it, badge_color(other))))
+    filling = Line.all.first_where(other => inside.all(it => is_painted(it, :badge, other)))
     if filling is some(other) { return "{letter} on {other.flavor}" }
     if letter.is_empty() { return none }
     if inside.all(it => is_color(it, 0x241650)) { "{letter}, hollow" } else { letter }
@@ -407,9 +400,10 @@ test "on a castle of any size, each bell shows whose it is and whether it's want
       woken.add(line)
 
       // A warning bell has its tower's color only around its edge.
-      expect is_color(
+      expect is_painted(
         Stage(twin.tab).color_at(on_bell(twin.ride, line, -8.0, 26.0)),
-        badge_color(line),
+        :badge,
+        line,
       )
     } else {
       twin.wait_until(stop, 100)
@@ -432,7 +426,7 @@ test "no part of Grape's bell touches Mint's hoop, even when that's lit" {
   twin.wait_until(2, 2 * Line.mint.period)
   for i in 0..150 {
     pixel = stage.color_at(lollipop_spot(:mint, 0.0) + upward(tau * F64(i) / 150.0) * 25.0)
-    expect not is_color(pixel, 0xffffff) and not is_color(pixel, badge_color(:grape))
+    expect not is_color(pixel, 0xffffff) and not is_painted(pixel, :badge, :grape)
   }
 }
 
@@ -440,7 +434,7 @@ test "no part of Grape's bell touches Mint's hoop, even when that's lit" {
 fn blueberry_bell(twin: Twin) -> (Bool, Bool) {
   is_bell_at = [at(-9.5, 22.5), at(24.0, -3.0)].map(spot => {
     color = Stage(twin.tab).color_at(on_bell(twin.ride, :blueberry, spot.x, spot.y))
-    is_color(color, badge_color(:blueberry))
+    is_painted(color, :badge, :blueberry)
   })
 
   (is_bell_at[0], is_bell_at[1])

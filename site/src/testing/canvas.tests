@@ -1,9 +1,10 @@
 // Reading the canvases.
-import test_tabs { BrowserTab, TestColor, css }
+import test_tabs { BrowserTab, css }
 import ../draw/point { Point, at }
 import ../draw/words { Proofreader, Word }
+import ../rules/lines { Line }
 import ../views/picture { Subject }
-import ./colors { is_color }
+import ./colors { Paint, is_color, is_painted }
 import ./twin { Twin }
 
 pub shared type Reader { pub is_looking: Bool = false }
@@ -61,6 +62,9 @@ pub fn is_emblem(word: Word) -> Bool { word.text.char_count() < word.text.size }
 // Where a point of the map, which is 820 by 780, is on a canvas of 800 by 800.
 pub fn map_pixel(spot: Point) -> Point { at(0.0, 400.0) + (spot - at(0.0, 390.0)) * 800.0 / 820.0 }
 
-pub fn on_map(tab: BrowserTab, spot: Point) -> TestColor {
-  tab.color_at(css(".map"), map_pixel(spot).x, map_pixel(spot).y)
+// The letter of the line whose paint is at this spot of the map, "." for bare paper, or else "?".
+pub fn letter_on_map(tab: BrowserTab, spot: Point, paint: Paint) -> Text {
+  pixel = tab.color_at(css(".map"), map_pixel(spot).x, map_pixel(spot).y)
+  if pixel.a < 100 { return "." }
+  Line.all.first_where(it => is_painted(pixel, paint, it))?.letter() else "?"
 }

@@ -1,12 +1,11 @@
-import test_tabs { BrowserTab, TestColor, css, open_tab, role, wait }
+import test_tabs { BrowserTab, css, open_tab, role, wait }
 import ../draw/plan { destination_spot, line_route, yard }
 import ../draw/point { Point, at }
 import ../rules/lines { Line }
 import ../rules/outcome { Destination }
 import ../rules/ride { Ride }
 import ../rules/staircases { Classic }
-import ../testing/canvas { on_map }
-import ../testing/colors { is_color, shirt_colors, terminus_colors }
+import ../testing/canvas { letter_on_map }
 import ../testing/mishaps { midnight_with_mishaps, trifle_at_steady_gaps, trifle_with_mishaps }
 import ../testing/rides { awkward_maps }
 import ../testing/screen { figures, is_at_map, times }
@@ -15,14 +14,6 @@ import ../testing/twin { Twin }
 import ../testing/windows { is_in_window, window_sizes }
 
 with test_tabs
-
-fn costume_at(tab: BrowserTab, x: F64, y: F64) -> Text {
-  TestColor { r, g, b, a } = on_map(tab, at(x, y))
-  if a < 100 { return "nobody" }
-  if b > 200 and r < 120 { return "blueberry" }
-  if r > 200 and g < 120 { return "raspberry" }
-  if r > 200 and g > 180 and b < 120 { "lemon" } else { "something else" }
-}
 
 test "the closing map and its list show where each rider really ended up" {
   set_time_limit(3m)
@@ -48,26 +39,17 @@ test "the closing map and its list show where each rider really ended up" {
 
   // Riders stand ten to a row. These are the first of each row at the Seaside, the Airport and the
   // Bandstand.
-  expect [158.0, 200.0, 385.0, 427.0, 612.0].map(y => costume_at(tab, 594.0, y))
-    == ["raspberry", "nobody", "lemon", "lemon", "nobody"]
-  expect costume_at(tab, 617.0, 427.0) == "nobody"
+  firsts = [158.0, 200.0, 385.0, 427.0, 612.0].map(y => letter_on_map(tab, at(594.0, y), :shirt))
+  expect firsts == ["R", ".", "L", "L", "."]
+  expect letter_on_map(tab, at(617.0, 427.0), :shirt) == "."
 
   // The Fridge has room for eleven in a row, so its second row ends at the ninth.
-  expect costume_at(tab, 50.0, 704.0) == "blueberry"
-  expect [234.0, 257.0].map(x => costume_at(tab, x, 751.0)) == ["blueberry", "nobody"]
+  expect letter_on_map(tab, at(50.0, 704.0), :shirt) == "B"
+  expect [234.0, 257.0].map(x => letter_on_map(tab, at(x, 751.0), :shirt)) == ["B", "."]
 
   tab.resize(390, 800)
   expect not tab.overflows_horizontally(css("html"))
   expect not tab.overflows_horizontally(css(".journeys"))
-}
-
-// In the order of the lines, from Raspberry to Mint.
-const track_colors = [0xf20d52, 0x0d9af2, 0xf2c10d, 0x8f0df2, 0x0df280]
-
-// The letter of the line that has this pixel's color, or "." for bare paper.
-fn letter_for(pixel: TestColor, colors: [Int]) -> Text {
-  if pixel.a < 100 { return "." }
-  colors.find_where(it => is_color(pixel, it)).map(i => Line.all[i].letter()) else "?"
 }
 
 // Reads back the shirt of each rider at a place, and each spot in its yard that they leave empty.
@@ -78,7 +60,7 @@ fn expect_crowd(tab: BrowserTab, ride: Ride, place: Destination, crowd: [(Int, L
   spots = List
     .filled_by(100, i => ground.feet(i, scale))
     .filter(feet => feet.y <= ground.corner.y + ground.size.y)
-  shirts = spots.map(feet => letter_for(on_map(tab, feet - at(0.0, 7.0) * scale), shirt_colors))
+  shirts = spots.map(feet => letter_on_map(tab, feet - at(0.0, 7.0) * scale, :shirt))
   expect shirts.join("") == expected + ".".repeat(spots.size - expected.size)
 }
 
@@ -88,8 +70,8 @@ fn expect_network(tab: BrowserTab, ride: Ride) {
     for line in station.lines {
       track = line_route(ride, index, line)[0] + at(18.0, 0.0)
       terminus = destination_spot(ride, :terminus(line)) - at(0.0, 25.0)
-      expect letter_for(on_map(tab, track), track_colors) == line.letter()
-      expect letter_for(on_map(tab, terminus), terminus_colors) == line.letter()
+      expect letter_on_map(tab, track, :track) == line.letter()
+      expect letter_on_map(tab, terminus, :terminus) == line.letter()
     }
   }
 }
@@ -182,7 +164,7 @@ test "on the last two staircases, the ways that cross the most lines show every 
   tab = after_an_idle_ride(classic)
   for (station, line) in ways {
     bends = line_route(Ride(classic.staircase()), station, line)[1..5]
-    seen = bends.map(bend => letter_for(on_map(tab, bend), track_colors))
+    seen = bends.map(bend => letter_on_map(tab, bend, :track))
     expect seen.join("") == line.letter().repeat(4)
   }
 }
@@ -190,8 +172,8 @@ test "on the last two staircases, the ways that cross the most lines show every 
 // Follows a straight stretch of a line a pixel at a time, with a "#" wherever it can be seen.
 fn trace_stretch(tab: BrowserTab, line: Line, from: Point, to: Point) -> Text {
   steps = from.distance(to).to_int_clamped() + 1
-  pixels = List.filled_by(steps + 1, i => on_map(tab, from.toward(to, F64(i) / F64(steps))))
-  pixels.map(it => if is_color(it, track_colors[Int(line)]) { "#" } else { " " }).join("")
+  spots = List.filled_by(steps + 1, i => from.toward(to, F64(i) / F64(steps)))
+  spots.map(it => if letter_on_map(tab, it, :track) == line.letter() { "#" } else { " " }).join("")
 }
 
 test "on every map, a line is hidden only where it goes straight under one other" {
