@@ -1,5 +1,5 @@
-// The run-up after a pause, as it's played. draw/stage.tests and sound/band.tests have how it looks
-// and sounds.
+// The run-up after a pause, as it's played. draw/run_up.tests and sound/band.tests have how it
+// looks and sounds.
 import test_tabs { BrowserTab, css, role, wait }
 import ./testing/screen { announced, count_shown, figures, times, verdict_shown }
 import ./testing/tabs { press, sit_out_the_ride, small_tab }
