@@ -1,5 +1,5 @@
-// These read the closing map back from the page.
-import test_tabs { BrowserTab }
+// These read the closing map back from the page: its words, its lines, its crowds and their walk.
+import test_tabs { BrowserTab, open_tab, wait }
 import ../rules/lines { Line }
 import ../rules/parties { Party }
 import ../rules/staircases { Classic }
@@ -8,7 +8,7 @@ import ../testing/canvas {
 }
 import ../testing/mishaps { midnight_with_mishaps, sloppy_ride, trifle_with_mishaps }
 import ../testing/rides { awkward_maps }
-import ../testing/tabs { small_tab }
+import ../testing/tabs { sit_out_the_ride, small_tab }
 import ../testing/twin { Twin }
 import ./point { Point }
 import ./words { Proofreader, Word }
@@ -49,6 +49,31 @@ fn read_map(take twin: Twin) -> MapWords {
   }
 }
 
+// Counts the riders who caught this line, or none, without the map's own lists and totals.
+fn count_by_hand(ride: Ride, caught: Line?) -> Text {
+  here = ride.passengers.filter(it => it.exit?.line == caught).map(it => it.party)
+  home = here.filter(it => it.line == caught).sum(it => it.riders)
+  others = here.sum(it => it.riders) - home
+  match (home, others) {
+    (0, 0) => "nobody"
+    (0, _) => if caught is none { "{others} still aboard" } else { "{others} astray" }
+    (_, 0) => "{home} home"
+    else => "{home} home, {others} astray"
+  }
+}
+
+fn expect_true_words(twin: Twin) {
+  (ride, map) = (twin.ride, read_map(twin))
+  expect ride.passengers.any(it => it.fate() == :astray)
+  expect map.stations == ride.staircase.stations.map(it => it.name)
+
+  termini = ride.staircase.lines().map(line => {
+    "{line.terminus} / {count_by_hand(ride, line)} / {emblems[Int(line)]}"
+  })
+
+  expect map.places == termini + ["Fridge / {count_by_hand(ride, none)} / 🧊"]
+}
+
 test "after mishaps on Trifle Steps, the map names each station and counts each crowd" {
   set_time_limit(5m)
   map = read_map(trifle_with_mishaps(small_tab()))
@@ -73,19 +98,6 @@ test "after mishaps on The Midnight Mould, the map counts each crowd" {
   ]
 }
 
-// Counts the riders who caught this line, or none, without the map's own lists and totals.
-fn count_by_hand(ride: Ride, caught: Line?) -> Text {
-  here = ride.passengers.filter(it => it.exit?.line == caught).map(it => it.party)
-  home = here.filter(it => it.line == caught).sum(it => it.riders)
-  others = here.sum(it => it.riders) - home
-  match (home, others) {
-    (0, 0) => "nobody"
-    (0, _) => if caught is none { "{others} still aboard" } else { "{others} astray" }
-    (_, 0) => "{home} home"
-    else => "{home} home, {others} astray"
-  }
-}
-
 test "after a sloppy ride on any staircase, every word on the map is true" {
   set_time_limit(5m)
   expect_true_words(sloppy_ride(Twin(small_tab(), Classic.all[each(0..5)])))
@@ -97,16 +109,148 @@ test "after a sloppy ride on a night's most awkward map, every word is true" {
   expect_true_words(sloppy_ride(Twin.on_night(small_tab(), night, leg)))
 }
 
-fn expect_true_words(twin: Twin) {
-  (ride, map) = (twin.ride, read_map(twin))
-  expect ride.passengers.any(it => it.fate() == :astray)
-  expect map.stations == ride.staircase.stations.map(it => it.name)
+// Each line leaves each of its stations, and ends at a terminus, in its own color.
+fn expect_network(tab: BrowserTab, ride: Ride) {
+  for index, station in ride.staircase.stations {
+    for line in station.lines {
+      track = line_route(ride, index, line)[0] + at(18.0, 0.0)
+      terminus = destination_spot(ride, :terminus(line)) - at(0.0, 25.0)
+      expect letter_on_map(tab, track, :track) == line.letter()
+      expect letter_on_map(tab, terminus, :terminus) == line.letter()
+    }
+  }
+}
 
-  termini = ride.staircase.lines().map(line => {
-    "{line.terminus} / {count_by_hand(ride, line)} / {emblems[Int(line)]}"
-  })
+// Follows a straight stretch of a line a pixel at a time, with a "#" wherever it can be seen.
+fn trace_stretch(tab: BrowserTab, line: Line, from: Point, to: Point) -> Text {
+  steps = from.distance(to).to_int_clamped() + 1
+  spots = List.filled_by(steps + 1, i => from.toward(to, F64(i) / F64(steps)))
+  spots.map(it => if letter_on_map(tab, it, :track) == line.letter() { "#" } else { " " }).join("")
+}
 
-  expect map.places == termini + ["Fridge / {count_by_hand(ride, none)} / 🧊"]
+fn expect_traceable_lines(tab: BrowserTab, ride: Ride) {
+  for index, station in ride.staircase.stations {
+    for line in station.lines {
+      // The ends are under the station's dot and the terminus's sign.
+      var route = line_route(ride, index, line)
+      route[0].x += 18.0
+      route[route.size - 1].x -= 30.0
+      for i in 1..route.size {
+        seen = trace_stretch(tab, line, route[i - 1], route[i])
+        if not seen.has(' ') { continue }
+
+        // It shows well past each bend, in no scraps, and with no gap that's wider than a bridge.
+        expect seen.starts_with("#") and seen.ends_with("#")
+        for piece in seen.words() { expect piece.size >= 8 }
+        expect not seen.contains(" ".repeat(18))
+      }
+    }
+  }
+}
+
+fn after_an_idle_ride(classic: Classic) -> BrowserTab {
+  tab = Twin(small_tab(), classic).tab
+  sit_out_the_ride(tab)
+  tab.resize(1280, 800)
+  wait(4s)
+  tab
+}
+
+test "on the last two staircases, the ways that cross the most lines show every bend" {
+  set_time_limit(5m)
+  (classic, ways) = each(
+    (Classic.midnight, [(0, Line.blueberry), (4, :blueberry), (4, :raspberry)]),
+    (Classic.bombe, [(3, Line.raspberry), (5, :blueberry), (5, :lemon)]),
+  )
+  tab = after_an_idle_ride(classic)
+  for (station, line) in ways {
+    bends = line_route(Ride(classic.staircase()), station, line)[1..5]
+    seen = bends.map(bend => letter_on_map(tab, bend, :track))
+    expect seen.join("") == line.letter().repeat(4)
+  }
+}
+
+test "on every map, a line is hidden only where it goes straight under one other" {
+  set_time_limit(5m)
+  classic = Classic.all[each(0..5)]
+  expect_traceable_lines(after_an_idle_ride(classic), Ride(classic.staircase()))
+}
+
+test "on a night's most awkward maps, too, a line is hidden only where it goes straight under" {
+  set_time_limit(5m)
+  (night, leg) = awkward_maps[each(0..3)]
+  var twin = Twin.on_night(small_tab(), night, leg)
+  twin.conduct()
+  twin.tab.resize(1280, 800)
+  wait(4s)
+  expect_network(twin.tab, twin.ride)
+  expect_traceable_lines(twin.tab, twin.ride)
+  for line in twin.ride.staircase.lines() {
+    riders = twin.ride.passengers.filter(it => it.party.line == line).sum(it => it.party.riders)
+    expect_crowd(twin.tab, twin.ride, :terminus(line), [(riders, line)])
+  }
+}
+
+// Reads back the shirt of each rider at a place, and each spot in its yard that they leave empty.
+fn expect_crowd(tab: BrowserTab, ride: Ride, place: Destination, crowd: [(Int, Line)]) {
+  expected = crowd.map(((riders, line)) => line.letter().repeat(riders)).join("")
+  ground = yard(ride, place)
+  scale = ground.scale(expected.size)
+  spots = List
+    .filled_by(100, i => ground.feet(i, scale))
+    .filter(feet => feet.y <= ground.corner.y + ground.size.y)
+  shirts = spots.map(feet => letter_on_map(tab, feet - at(0.0, 7.0) * scale, :shirt))
+  expect shirts.join("") == expected + ".".repeat(spots.size - expected.size)
+}
+
+test "after mishaps on Trifle Steps, each crowd stands where it really ended up" {
+  set_time_limit(3m)
+  tab = trifle_with_mishaps(open_tab("/")).tab
+  wait(4s)
+
+  // Riders stand ten to a row. These are the first of each row at the Seaside, the Airport and the
+  // Bandstand.
+  firsts = [158.0, 200.0, 385.0, 427.0, 612.0].map(y => letter_on_map(tab, at(594.0, y), :shirt))
+  expect firsts == ["R", ".", "L", "L", "."]
+  expect letter_on_map(tab, at(617.0, 427.0), :shirt) == "."
+
+  // The Fridge has room for eleven in a row, so its second row ends at the ninth.
+  expect letter_on_map(tab, at(50.0, 704.0), :shirt) == "B"
+  expect [234.0, 257.0].map(x => letter_on_map(tab, at(x, 751.0), :shirt)) == ["B", "."]
+}
+
+test "after mishaps at interchanges, the map has every rider at all five termini and the Fridge" {
+  set_time_limit(5m)
+  tab = open_tab("/")
+  twin = midnight_with_mishaps(tab)
+  wait(4s)
+  ride = twin.ride
+  expect_network(tab, ride)
+  expect_crowd(tab, ride, :terminus(:raspberry), [(10, :raspberry)])
+  expect_crowd(tab, ride, :terminus(:blueberry), [(20, :blueberry), (11, :lemon)])
+  expect_crowd(tab, ride, :terminus(:lemon), [(9, :raspberry)])
+  expect_crowd(tab, ride, :terminus(:grape), [(20, :grape)])
+  expect_crowd(tab, ride, :terminus(:mint), [(9, :mint)])
+  expect_crowd(tab, ride, :depot, [(12, :lemon), (9, :mint)])
+}
+
+test "on the middle three staircases, a perfect ride's map has every rider at home" {
+  set_time_limit(5m)
+  riders_by_line: List<(Classic, List<Int>)> = [
+    (:sundae, [10, 10, 23, 20]),
+    (:parfait, [10, 20, 23, 10, 18]),
+    (:bombe, [10, 20, 23, 20, 18]),
+  ]
+  (classic, crowds) = riders_by_line[each(0..3)]
+  tab = open_tab("/")
+  Twin(tab, classic).conduct()
+  wait(4s)
+  ride = Ride(classic.staircase())
+  expect_network(tab, ride)
+  expect_crowd(tab, ride, :depot, [])
+  for i, riders in crowds {
+    expect_crowd(tab, ride, :terminus(Line.all[i]), [(riders, Line.all[i])])
+  }
 }
 
 data Walker { party: Party, feet: Point, scale: F64, is_on_track: Bool }
