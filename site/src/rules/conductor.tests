@@ -1,7 +1,6 @@
 import ./staircases { Classic }
 
-expect conductor_time(Classic.trifle.staircase()) == 2731
-expect conductor_time(Classic.sundae.staircase()) == 3724
+expect Classic.all.map(it => conductor_time(it.staircase())) == [2731, 3724, 3634, 4524, 4496]
 expect conducted_ride(Classic.trifle.staircase(), 300, 0).open_ticks == 3591
 
 test "taps that are 50 ms early or late really take the conductor longer, and still win" {

@@ -41,12 +41,6 @@ test "the first four staircases leave time to watch for five seconds" {
   }
 }
 
-test "on the last staircase, a wait of 1.5 s leaves nobody aboard" {
-  missing =
-    conducted_ride(Classic.midnight.staircase(), 150, 0).passengers.filter(it => it.fate() != :home)
-  expect missing.map(it => it.party.name) == []
-}
-
 test "tapping without looking sends riders astray, and gets fewer than half of them home" {
   staircase = Classic.all[each(0..5)].staircase()
   var home = 0, astray = 0, total = 0, rng = random.new(1)

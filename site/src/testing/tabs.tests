@@ -36,6 +36,7 @@ pub fn press(tab: BrowserTab, way: Str) {
   }
 }
 
+// Waits for the closing screen, which may then be up to a second old. `Twin.sit_out` is exact.
 pub fn sit_out_the_ride(tab: BrowserTab) {
   tab.set_frame_rate(4)
   while not is_at_map(tab) { wait(1s) }

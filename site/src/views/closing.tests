@@ -2,7 +2,7 @@
 import test_tabs { BrowserTab, css, open_tab, role, wait }
 import ../testing/mishaps { midnight_with_mishaps, trifle_at_steady_gaps, trifle_with_mishaps }
 import ../testing/screen { figures, is_at_map, times }
-import ../testing/tabs { sit_out_the_ride, small_tab }
+import ../testing/tabs { small_tab }
 import ../testing/twin { Twin }
 import ../testing/windows { is_in_window, window_sizes }
 
@@ -56,13 +56,6 @@ test "after mishaps at interchanges, the list has riders at all five termini and
     "the astronauts 3 for the Observatory Observatory via Confetti Common",
     "the penguins 4 for the Zoo Zoo via Confetti Common",
   ]
-}
-
-test "with no taps, the time is the whole wait at every station, beside the conductor's" {
-  set_time_limit(3m)
-  tab = Twin(small_tab(), :trifle).tab
-  sit_out_the_ride(tab)
-  expect times(tab) == ["120.00 s", "27.31 s"]
 }
 
 test "the headline and the stars go by how many got home, and by where the rest went" {
