@@ -63,8 +63,7 @@ test "a record from before rides were timed stays, until a ride as good gives it
 
 test "a ride on a classic is written under both keys, each in its own form" {
   set_time_limit(5m)
-  tab = small_tab()
-  trifle_at_steady_gaps(tab, [106, 132, 86])
+  tab = trifle_at_steady_gaps(small_tab(), [106, 132, 86]).tab
   expect tab.stored(:local, "records") == `{"most_home":{"trifle":31}}`
   expect tab.stored(:local, "logbook")
     == `{"classics":{"trifle":{"home":31,"ticks":4991}},"nights":[],"attempts":0}`

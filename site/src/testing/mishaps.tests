@@ -2,20 +2,17 @@
 import test_tabs { BrowserTab }
 import ./twin { Twin }
 
-// Lemon is flung at Custard Cross and Raspberry at Wibbledon, and Blueberry stays aboard.
-pub fn trifle_with_mishaps(tab: BrowserTab) -> Twin {
+// Taps steadily at the first stations of Trifle Steps, with a gap for each, and not at the rest.
+pub fn trifle_at_steady_gaps(tab: BrowserTab, gaps: [Int], taps: Int = Int.max_value()) -> Twin {
   var twin = Twin(tab, :trifle)
-  for stop, gap in [86, 132] { twin.tap_steadily(stop, gap, taps: 6) }
+  for stop, gap in gaps { twin.tap_steadily(stop, gap, taps: taps) }
   twin.sit_out()
   twin
 }
 
-// Taps at each gap from a landing on Trifle Steps until the doors close, and not at the later
-// stops.
-pub fn trifle_at_steady_gaps(tab: BrowserTab, gaps: [Int]) {
-  var twin = Twin(tab, :trifle)
-  for stop, gap in gaps { twin.tap_steadily(stop, gap) }
-  twin.sit_out()
+// Lemon is flung at Custard Cross and Raspberry at Wibbledon, and Blueberry stays aboard.
+pub fn trifle_with_mishaps(tab: BrowserTab) -> Twin {
+  trifle_at_steady_gaps(tab, [86, 132], taps: 6)
 }
 
 // Lemon is flung at Lantern Junction, and Raspberry at Last Orders. The other stops go well.

@@ -66,8 +66,7 @@ test "the headline and the stars go by how many got home, and by where the rest 
     ([86, 106, 132], "A mystery tour", "☆☆☆", ["0 of 41", "31", "10"], "60.02 s"),
   ]
   (gaps, heading, rating, riders, time) = rides[each(0..3)]
-  tab = small_tab()
-  trifle_at_steady_gaps(tab, gaps)
+  tab = trifle_at_steady_gaps(small_tab(), gaps).tab
   expect tab.texts(css("h1, .rating")) == [heading, rating]
   expect figures(tab) == riders and times(tab)[0] == time
 }
